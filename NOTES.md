@@ -1,0 +1,25 @@
+# Notes
+
+## Open questions
+- **Does a repeat that the chart's edge cuts off count?** Yes, once the chart shows two whole
+  repeats in that direction, since knitters often chart "a multiple of 8, plus 1". The price is that
+  `X..X..X` is read as `X..` and never as a 7-stitch tile. Its shift `XX..X..` is therefore in
+  another family, and the pair goes to the moderators as a near match.
+- **What does a moderator's "yes" do?** It lists two families as variants of each other. It doesn't
+  merge them, so a chain of small differences can't pull unlike motifs into one family.
+- **Is a quarter turn the same motif?** No. The spec names only mirroring, and a stitch isn't square.
+- **Can a chart be taken down?** No, by nobody, since the spec says that every original is kept. The
+  owner may want an exception for copyright or abuse. A photo can be removed.
+
+## Rules that must always hold
+1. My file downloads exactly as I sent it, with my name on it, however many copies there are, and
+   even after I leave.
+2. A chart is in a family only if the transformation shown with it turns its tile exactly into the
+   family's tile, without merging two colors.
+3. The same motif is in the same family when it's recolored, mirrored, shifted or repeated.
+4. The families are the same whatever order the charts came in.
+5. Repeating my chart's tile gives back every stitch of my chart, and no smaller tile does.
+6. A family that's offered for my stitch count goes around it a whole number of times.
+7. Only a moderator decides a near match, and no decision moves a chart.
+
+## Other rules
