@@ -1,0 +1,62 @@
+// The routes for uploading charts and getting them back.
+import error
+import json { Json }
+import multipart
+import server/http { Created, Request, Response, SignedIn }
+import server/verbs { Verbs }
+import ./state { Chart, Credit, FileName, Notes, Original, Title, database }
+
+const max_file_bytes = 512 << 10
+
+pub fn add_routes(edit router: http.Router<Text>) {
+  // The form also has a title and notes.
+  router.with(http.Options { max_body: max_file_bytes + 65_536 }, group => {
+    group.write("POST /charts", add_chart)
+  })
+}
+
+data CreditView is Json { member_id: Text, name: Text }
+
+data ChartView is Json {
+  id: Text,
+  title: Text,
+  notes: Text,
+  credit: CreditView,
+  uploaded_at: Moment,
+  file_name: Text,
+}
+
+fn chart_view(id: Str, chart: Chart) -> ChartView {
+  ChartView {
+    id,
+    title: chart.title,
+    notes: chart.notes,
+    credit: CreditView { member_id: chart.credit.member_id, name: chart.credit.name },
+    uploaded_at: chart.uploaded_at,
+    file_name: chart.original.file_name,
+  }
+}
+
+fn original_in(form: multipart.Form) -> Original {
+  file = form.file("chart") else fail error.bad_request("send the chart as a file named chart")
+  if file.content.size > max_file_bytes { fail error.new(413, "a chart can have at most 512 KiB") }
+  name = FileName.of(file.header.client_file_name)
+  file_name = error.check_field("chart", name, "must have a file name of 1 to 255 bytes")
+  Original { file_name, bytes: file.content }
+}
+
+fn add_chart(caller: SignedIn<Text>, request: Request, form: multipart.Form) -> Response {
+  (sent_title, sent_notes) = (form.fields.get("title") else "", form.fields.get("notes") else "")
+  title = error.check_field("title", Title.of(sent_title), "must have 1 to 200 characters")
+  notes = error.check_field("notes", Notes.of(sent_notes), "can have at most 10,000 characters")
+  original = original_in(form)
+
+  database.write(request, caller, (state, tx) => {
+    member = tx.members.get(tx.user_id) else panic("only a member's change is run")
+    credit = Credit { member_id: tx.user_id, name: member.name }
+    chart = Chart { title, notes, credit, uploaded_at: tx.now, original }
+    id = tx.new_id()
+    state.charts.insert(id, chart)
+    Created(chart_view(id, chart)).respond()
+  })
+}

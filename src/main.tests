@@ -1,0 +1,20 @@
+// Tests of every route at once.
+import server/access_test { Customer }
+import server/request_search
+import server/scenarios
+import ./scenes { log_in, sign_up, upload, with_server }
+
+fn set_up_member(name: Str) -> Customer {
+  (member, spare) = (sign_up(name), log_in(name))
+  expect upload(member, "X.\n..\n").status() == 201
+  Customer { people: [member], leavers: [(spare, spare.new_request("POST", "/logout", ""))] }
+}
+
+test "no member can change what's another's" with scenarios {
+  set_time_limit(5m)
+  access_test.run(with_server, set_up_member)
+}
+
+test "no sequence of requests breaks a rule" (seed: request_search.Seed) with scenarios {
+  request_search.run(with_server, seed, set_up_member)
+}

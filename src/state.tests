@@ -1,0 +1,44 @@
+// These tests break each rule in `State.rules` on purpose. The routes never do, so nothing else
+// would notice if a rule were weakened or removed.
+
+fn chart_by(member_id: Str, file_size: Size = 1) -> Chart {
+  Chart {
+    title: "Star",
+    notes: "",
+    credit: Credit { member_id, name: member_id },
+    uploaded_at: Moment.epoch(),
+    original: Original { file_name: "star.txt", bytes: List.filled(file_size, u8('X')) },
+  }
+}
+
+// Returns the rule that `user_id` breaks by this edit, or "". At the start, Ann has the chart "a".
+fn broken_by(user_id: Str, make_edit: fn(edit State)) -> Text {
+  var before = State {}
+  before.charts.insert("a", chart_by("ann"))
+  var after = copy before, tx = saved_state.fake_tx(user_id, Moment.epoch())
+  make_edit(edit after)
+  saved_state.run_rules(before, after, edit tx)
+  if tx.broken_rule is some(rule) { "{rule.text()}" } else { "" }
+}
+
+test "not even its uploader can change or remove a chart" {
+  expect broken_by("ann", state => state.charts.remove("a")).contains("never changed")
+  expect broken_by("ann", state => state.charts.put("a", chart_by("ann", 2)))
+    .contains("never changed")
+}
+
+test "a chart is credited to its uploader" {
+  expect broken_by("bo", state => state.charts.insert("b", chart_by("bo"))) == ""
+  expect broken_by("bo", state => state.charts.insert("b", chart_by("ann"))).contains("credited")
+}
+
+fn add_charts(edit state: State, count: Int, file_size: Size) {
+  for i in 0..count { state.charts.insert("{i}", chart_by("ann", file_size)) }
+}
+
+test "a member's charts are limited in number and in size" {
+  expect broken_by("ann", state => add_charts(edit state, 9_999, 1)) == ""
+  expect broken_by("ann", state => add_charts(edit state, 10_000, 1)).contains("at most")
+  expect broken_by("ann", state => add_charts(edit state, 1, (64 << 20) - 1)) == ""
+  expect broken_by("ann", state => add_charts(edit state, 1, 64 << 20)).contains("at most")
+}
