@@ -4,6 +4,8 @@ import json { Json }
 import multipart
 import server/http { Created, Request, Response, SignedIn }
 import server/verbs { Verbs }
+import ./chart_text
+import ./grid { max_colors, max_side }
 import ./state { Chart, Credit, FileName, Notes, Original, Title, database }
 
 const max_file_bytes = 512 << 10
@@ -24,6 +26,8 @@ data ChartView is Json {
   credit: CreditView,
   uploaded_at: Moment,
   file_name: Text,
+  width: Int,
+  height: Int,
 }
 
 fn chart_view(id: Str, chart: Chart) -> ChartView {
@@ -34,6 +38,8 @@ fn chart_view(id: Str, chart: Chart) -> ChartView {
     credit: CreditView { member_id: chart.credit.member_id, name: chart.credit.name },
     uploaded_at: chart.uploaded_at,
     file_name: chart.original.file_name,
+    width: chart.drawing.grid.width,
+    height: chart.drawing.grid.height,
   }
 }
 
@@ -45,16 +51,33 @@ fn original_in(form: multipart.Form) -> Original {
   Original { file_name, bytes: file.content }
 }
 
+fn refusal(problem: chart_text.Problem) -> error.Error {
+  reason: error.Sentence = match problem {
+    :not_utf8 => "the chart isn't UTF-8 text"
+    :empty => "the chart has no stitches"
+    :too_large => "a chart can have at most {max_side} rows of {max_side} stitches"
+    :too_many_colors => "a chart can have at most {max_colors} colors"
+    :unprintable(line) => "line {line} has a tab, or another character that can't be a stitch"
+    :uneven(line, stitches, expected) =>
+      "line {line} is {stitches} stitches wide, but the first row is {expected}"
+  }
+
+  error.bad_request(reason, code: "bad_chart")
+}
+
 fn add_chart(caller: SignedIn<Text>, request: Request, form: multipart.Form) -> Response {
   (sent_title, sent_notes) = (form.fields.get("title") else "", form.fields.get("notes") else "")
   title = error.check_field("title", Title.of(sent_title), "must have 1 to 200 characters")
   notes = error.check_field("notes", Notes.of(sent_notes), "can have at most 10,000 characters")
   original = original_in(form)
+  drawing = request.compute(() => {
+    chart_text.parse(original.bytes) catch problem { fail refusal(problem) }
+  })
 
   database.write(request, caller, (state, tx) => {
     member = tx.members.get(tx.user_id) else panic("only a member's change is run")
     credit = Credit { member_id: tx.user_id, name: member.name }
-    chart = Chart { title, notes, credit, uploaded_at: tx.now, original }
+    chart = Chart { title, notes, credit, uploaded_at: tx.now, original, drawing }
     id = tx.new_id()
     state.charts.insert(id, chart)
     Created(chart_view(id, chart)).respond()

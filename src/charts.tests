@@ -29,3 +29,15 @@ test "an upload needs a title and a file, each within its limit" {
     expect upload(ann, "X".repeat(max_file_bytes + 1)).status() == 413
   })
 }
+
+test "a file that isn't a grid is refused, with the line that's at fault" {
+  with_server(() => {
+    ann = sign_up("ann")
+    chart = upload(ann, "X..\n...\n")
+    expect chart.int_at("width") == 3 and chart.int_at("height") == 2
+
+    refused = upload(ann, "X..\n..\n")
+    expect refused.status() == 400 and refused.text_at("error") == "bad_chart"
+    expect refused.text_at("message") == "line 2 is 2 stitches wide, but the first row is 3"
+  })
+}

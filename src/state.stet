@@ -1,6 +1,7 @@
 // The stored data, and the rules that every change has to pass.
 import server/saved_state { Tx }
 import server/store
+import ./chart_text { Drawing }
 
 const max_charts_per_member = 10_000
 const max_chart_bytes_per_member = 64 << 20
@@ -21,6 +22,7 @@ pub data Chart {
   credit: Credit,
   uploaded_at: Moment,
   original: Original,
+  drawing: Drawing,
 }
 
 pub data ChartIndexes { member: store.Index<Text> }

@@ -1,0 +1,40 @@
+import ./grid
+
+fn rows_of(file: [u8]) -> List<List<Color>> { parse(file).grid.rows }
+
+test "colors are numbered as they appear" {
+  drawing = parse("#.\n.o\n")
+  expect drawing.symbols == ["#", ".", "o"] and drawing.grid.rows == [[0, 1], [1, 2]]
+  expect drawing.grid.lines(drawing.symbols) == ["#.", ".o"]
+  expect drawing.grid.standard_lines() == [".X", "XO"]
+}
+
+test "an editor's habits don't change a chart" {
+  file = each("X.\n..", "X.\r\n..\r\n", "\u{feff}X.\n..\n", "\n\nX.\n..\n\n\n", "X \n  \n")
+  expect rows_of(file) == [[0, 1], [1, 1]]
+}
+
+expect rows_of("äa\u{308}a■") == [[0, 0, 1, 2]]
+expect rows_of("⬜\u{fe0f}🟥⬜\u{fe0f}") == [[0, 1, 0]]
+
+expect parse("") fails :empty
+expect parse("\n\r\n") fails :empty
+expect parse([0xe4, 'a']) fails :not_utf8
+expect parse("\nXX\nX\n") fails :uneven(3, 1, 2)
+expect parse("XX\n\nXX\n") fails :uneven(2, 0, 2)
+expect parse("XXX\nX\tX\n") fails :unprintable(2)
+expect parse("X\u{200b}X") fails :unprintable(1)
+expect parse("a" + "\u{308}".repeat(40)) fails :unprintable(1)
+
+test "a chart has at most 256 stitches, 256 rows and 64 colors" {
+  expect parse("X".repeat(256)).grid.width == 256 and parse("X\n".repeat(256)).grid.height == 256
+  expect parse("X".repeat(257)) fails :too_large
+  expect parse("X\n".repeat(257)) fails :too_large
+  expect parse(grid.standard_symbols).grid.standard_lines() == [grid.standard_symbols]
+  expect parse(grid.standard_symbols + "#") fails :too_many_colors
+}
+
+test "any file is either refused or drawn with the symbols that it has" (file: List<u8>) {
+  drawing = parse(file) catch _ { return }
+  expect drawing.grid.lines(drawing.symbols).size == drawing.grid.height
+}
