@@ -23,3 +23,5 @@
 7. Only a moderator decides a near match, and no decision moves a chart.
 
 ## Other rules
+- An upload that's sent again under its `idempotency-key` isn't saved twice. It gets 409, and not
+  the first response.

@@ -2,15 +2,20 @@
 import error
 import json { Json }
 import multipart
-import server/http { Created, Request, Response, SignedIn }
+import server/http { Anyone, Created, Request, Response, SignedIn }
 import server/verbs { Verbs }
 import ./chart_text
 import ./grid { max_colors, max_side }
+import ./paging { Listing, Paging, listing }
 import ./state { Chart, Credit, FileName, Notes, Original, Title, database }
 
 const max_file_bytes = 512 << 10
 
 pub fn add_routes(edit router: http.Router<Text>) {
+  router.read("GET /charts", list_charts)
+  router.read("GET /charts/:id", show_chart)
+  router.read("GET /charts/:id/original", download_original)
+
   // The form also has a title and notes.
   router.with(http.Options { max_body: max_file_bytes + 65_536 }, group => {
     group.write("POST /charts", add_chart)
@@ -41,6 +46,22 @@ fn chart_view(id: Str, chart: Chart) -> ChartView {
     width: chart.drawing.grid.width,
     height: chart.drawing.grid.height,
   }
+}
+
+fn list_charts(_: Anyone, request: Request, paging: Paging) -> Listing<ChartView> {
+  database.read(request, state => {
+    newest_first = state.charts.all().reversed()
+    listing(newest_first.page(paging.from, paging.limit, (id, chart) => chart_view(id, chart)))
+  })
+}
+
+fn show_chart(_: Anyone, request: Request, id: Str) -> ChartView {
+  database.read(request, state => chart_view(id, error.found(state.charts.get(id))))
+}
+
+fn download_original(_: Anyone, request: Request, id: Str) -> Response {
+  original = database.read(request, state => error.found(state.charts.get(id)).original)
+  http.user_file_download("text/plain; charset=utf-8", original.file_name, original.bytes)
 }
 
 fn original_in(form: multipart.Form) -> Original {

@@ -1,4 +1,5 @@
-import server/scenarios { anonymous }
+import tasks
+import server/scenarios { Reply, TestClient, anonymous, day, power_loss, start, wait }
 import ./scenes { post_form, sign_up, upload, with_server }
 
 with scenarios
@@ -39,5 +40,74 @@ test "a file that isn't a grid is refused, with the line that's at fault" {
     refused = upload(ann, "X..\n..\n")
     expect refused.status() == 400 and refused.text_at("error") == "bad_chart"
     expect refused.text_at("message") == "line 2 is 2 stitches wide, but the first row is 3"
+  })
+}
+
+fn original_of(chart: Reply) -> Reply { anonymous().get("/charts/{chart.text_at("id")}/original") }
+
+test "each copy keeps its own bytes and credit, after a power loss and after its member leaves" {
+  with_server(() => {
+    (ann, bo) = (sign_up("ann"), sign_up("bo"))
+    sent = [(ann, "X.\n..\n"), (bo, "X.\n..\n"), (bo, "\u{feff}a\u{308}.\r\n..\r\n\r\n")]
+    charts = sent.map(((member, file)) => upload(member, file))
+    expect ann.delete("/me").status() == 204
+    wait(day)
+    power_loss()
+    start([])
+
+    for i, (member, file) in sent {
+      expect original_of(charts[i]).bytes() == file.bytes
+      shown = anonymous().get("/charts/{charts[i].text_at("id")}")
+      expect shown.text_at("credit.name") == member.name and shown.body == charts[i].body
+    }
+
+    expect original_of(charts[0]).header("content-disposition").contains("t%C3%A4hti.txt")
+    expect anonymous().get("/charts/nothing/original").status() == 404
+  })
+}
+
+test "charts are listed newest first, a page at a time" {
+  with_server(() => {
+    ann = sign_up("ann")
+    ids = ["X.", "X..", "X..."].map(file => upload(ann, file).text_at("id"))
+    first = anonymous().get("/charts?limit=2")
+    expect first.text_at("items.0.id") == ids[2] and first.text_at("items.1.id") == ids[1]
+    second = anonymous().get("/charts?limit=2&from={first.text_at("next")}")
+    expect second.text_at("items.0.id") == ids[0] and second.json_at("next") == "null"
+  })
+}
+
+fn all_originals() -> List<Text> {
+  charts = anonymous().get("/charts")
+  List.filled_by(charts.int_at("items.size"), i => {
+    anonymous().get("/charts/{charts.text_at("items.{i}.id")}/original").body
+  })
+}
+
+fn upload_once(member: TestClient, file: Str, i: Int) -> Reply {
+  upload(member.with_header("idempotency-key", "key-{i}"), file)
+}
+
+test "whatever fails, an acknowledged chart is kept and a retry doesn't save it twice" {
+  with_server(() => {
+    ann = sign_up("ann")
+    files = ["X..", ".X.", "X."]
+    replies = simulate(() => tasks.map_index(3, i => upload_once(ann, files[i], i)))
+    for i, reply in replies {
+      if reply.end is :status(201) { expect original_of(reply).body == files[i] }
+    }
+
+    // The server library keeps no response to a form, so it can only say that one was saved.
+    saved = all_originals()
+    for i, file in files {
+      retry = upload_once(ann, file, i)
+      if saved.has(file) {
+        expect retry.status() == 409 and retry.text_at("error") == "already_done"
+      } else {
+        expect retry.status() == 201
+      }
+    }
+
+    expect all_originals().sorted() == [".X.", "X.", "X.."]
   })
 }

@@ -4,6 +4,9 @@ import server/request_search
 import server/scenarios
 import ./scenes { log_in, sign_up, upload, with_server }
 
+// Anyone may read the whole library.
+const public_routes: List<access_test.Exception> = [:shared("GET /charts/*")]
+
 fn set_up_member(name: Str) -> Customer {
   (member, spare) = (sign_up(name), log_in(name))
   expect upload(member, "X.\n..\n").status() == 201
@@ -12,7 +15,7 @@ fn set_up_member(name: Str) -> Customer {
 
 test "no member can change what's another's" with scenarios {
   set_time_limit(5m)
-  access_test.run(with_server, set_up_member)
+  access_test.run(with_server, set_up_member, public_routes)
 }
 
 test "no sequence of requests breaks a rule" (seed: request_search.Seed) with scenarios {
