@@ -8,6 +8,7 @@ import ./chart_text
 import ./grid { max_colors, max_side }
 import ./paging { Listing, Paging, listing }
 import ./state { Chart, Credit, FileName, Notes, Original, Title, database }
+import ./tile { smallest_tile }
 
 const max_file_bytes = 512 << 10
 
@@ -24,6 +25,8 @@ pub fn add_routes(edit router: http.Router<Text>) {
 
 data CreditView is Json { member_id: Text, name: Text }
 
+pub data TileView is Json { width: Int, height: Int, rows: List<Text> }
+
 data ChartView is Json {
   id: Text,
   title: Text,
@@ -33,6 +36,7 @@ data ChartView is Json {
   file_name: Text,
   width: Int,
   height: Int,
+  tile: TileView,
 }
 
 fn chart_view(id: Str, chart: Chart) -> ChartView {
@@ -45,6 +49,11 @@ fn chart_view(id: Str, chart: Chart) -> ChartView {
     file_name: chart.original.file_name,
     width: chart.drawing.grid.width,
     height: chart.drawing.grid.height,
+    tile: TileView {
+      width: chart.tile.width,
+      height: chart.tile.height,
+      rows: chart.tile.lines(chart.drawing.symbols),
+    },
   }
 }
 
@@ -91,14 +100,15 @@ fn add_chart(caller: SignedIn<Text>, request: Request, form: multipart.Form) -> 
   title = error.check_field("title", Title.of(sent_title), "must have 1 to 200 characters")
   notes = error.check_field("notes", Notes.of(sent_notes), "can have at most 10,000 characters")
   original = original_in(form)
-  drawing = request.compute(() => {
-    chart_text.parse(original.bytes) catch problem { fail refusal(problem) }
+  (drawing, tile) = request.compute(() => {
+    parsed = chart_text.parse(original.bytes) catch problem { fail refusal(problem) }
+    (parsed, smallest_tile(parsed.grid))
   })
 
   database.write(request, caller, (state, tx) => {
     member = tx.members.get(tx.user_id) else panic("only a member's change is run")
     credit = Credit { member_id: tx.user_id, name: member.name }
-    chart = Chart { title, notes, credit, uploaded_at: tx.now, original, drawing }
+    chart = Chart { title, notes, credit, uploaded_at: tx.now, original, drawing, tile }
     id = tx.new_id()
     state.charts.insert(id, chart)
     Created(chart_view(id, chart)).respond()

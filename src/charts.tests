@@ -111,3 +111,10 @@ test "whatever fails, an acknowledged chart is kept and a retry doesn't save it 
     expect all_originals().sorted() == [".X.", "X.", "X.."]
   })
 }
+
+test "a chart shows its tile in its own symbols" {
+  with_server(() => {
+    chart = upload(sign_up("ann"), "■□□■□□■\n□□□□□□□\n■□□■□□■\n□□□□□□□\n")
+    expect chart.json_at("tile") == `{"width":3,"height":2,"rows":["■□□","□□□"]}`
+  })
+}

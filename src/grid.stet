@@ -15,6 +15,26 @@ pub type Color = u8 where it < max_colors
 pub data Grid { width: Side, height: Side, rows: List<List<Color>> }
   where rows.size == height and every row in rows { row.size == width }
 
+// `color_at` is given x and then y.
+pub inline fn Grid.filled_by(width: Side, height: Side, color_at: fn(Size, Size) -> Color) -> Grid {
+  Grid {
+    width,
+    height,
+    rows: List.filled_by(height, y => List.filled_by(width, x => color_at(x, y))),
+  }
+}
+
+// The top left corner.
+pub fn Grid.corner(self, width: Side, height: Side) -> Grid {
+  require width <= @width, height <= @height
+  claim result.width == width and result.height == height
+  claim every y in 0..height {
+    every x in 0..width { result.rows[y][x] == @rows[y][x] }
+  }
+
+  Grid.filled_by(width, height, (x, y) => @rows[y][x])
+}
+
 pub fn Grid.lines(self, symbols: [Text]) -> List<Text> {
   @rows.map(row => row.map(color => symbols[color]).join(""))
 }

@@ -2,6 +2,7 @@
 import server/saved_state { Tx }
 import server/store
 import ./chart_text { Drawing }
+import ./grid { Grid }
 
 const max_charts_per_member = 10_000
 const max_chart_bytes_per_member = 64 << 20
@@ -23,6 +24,7 @@ pub data Chart {
   uploaded_at: Moment,
   original: Original,
   drawing: Drawing,
+  tile: Grid,
 }
 
 pub data ChartIndexes { member: store.Index<Text> }

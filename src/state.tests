@@ -1,6 +1,6 @@
 // These tests break each rule in `State.rules` on purpose. The routes never do, so nothing else
 // would notice if a rule were weakened or removed.
-import ./grid { Grid }
+import ./samples { grid_of }
 
 fn chart_by(member_id: Str, file_size: Size = 1) -> Chart {
   Chart {
@@ -9,7 +9,8 @@ fn chart_by(member_id: Str, file_size: Size = 1) -> Chart {
     credit: Credit { member_id, name: member_id },
     uploaded_at: Moment.epoch(),
     original: Original { file_name: "star.txt", bytes: List.filled(file_size, u8('X')) },
-    drawing: Drawing { symbols: ["X"], grid: Grid { width: 1, height: 1, rows: [[0]] } },
+    drawing: Drawing { symbols: ["X"], grid: grid_of("X") },
+    tile: grid_of("X"),
   }
 }
 

@@ -1,0 +1,101 @@
+// Finds a chart's smallest repeating tile.
+import ./grid { Grid, Side }
+
+// A repeat that the edge cuts off counts only after two whole ones. Otherwise a chart that merely
+// begins and ends with the same column would lose a column.
+spec fn counts_as_repeat(size: Int, chart_size: Int) -> Bool {
+  size == chart_size or (1 <= size and 2 * size <= chart_size)
+}
+
+// Whether the whole chart is its top left corner of this size, over and over.
+spec fn repeats_corner(chart: Grid, width: Int, height: Int) -> Bool {
+  every y in 0..chart.height {
+    every x in 0..chart.width { chart.rows[y][x] == chart.rows[y % height][x % width] }
+  }
+}
+
+pub fn smallest_tile(chart: Grid) -> Grid {
+  claim counts_as_repeat(result.width, chart.width)
+    and counts_as_repeat(result.height, chart.height)
+
+  // Repeating the tile gives back every stitch.
+  claim every y in 0..chart.height {
+    every x in 0..chart.width {
+      chart.rows[y][x] == result.rows[y % result.height][x % result.width]
+    }
+  }
+
+  // No other tile is narrower or shorter.
+  claim every width in 1..=chart.width {
+    every height in 1..=chart.height {
+      if repeats_corner(chart, width, height) {
+        (result.width <= width or not counts_as_repeat(width, chart.width))
+          and (result.height <= height or not counts_as_repeat(height, chart.height))
+      }
+    }
+  }
+
+  (tile_width, tile_height) = (repeat_width(chart), repeat_height(chart))
+  prove every width in 1..=chart.width {
+    every height in 1..=chart.height {
+      if repeats_corner(chart, width, height) {
+        repeats_across(chart, width) and repeats_down(chart, height)
+      }
+    }
+  } by {
+    repeats_each_way(chart, width, height)
+  }
+
+  proof repeats_both_ways(chart, tile_width, tile_height)
+  chart.corner(tile_width, tile_height)
+}
+
+fn repeat_width(chart: Grid) -> Side {
+  claim counts_as_repeat(result, chart.width) and repeats_across(chart, result)
+  claim every width in 1..result {
+    not (counts_as_repeat(width, chart.width) and repeats_across(chart, width))
+  }
+
+  for width in 1..chart.width / 2 + 1 {
+    if repeats_across(chart, width) { return width }
+  }
+
+  chart.width
+}
+
+fn repeat_height(chart: Grid) -> Side {
+  claim counts_as_repeat(result, chart.height) and repeats_down(chart, result)
+  claim every height in 1..result {
+    not (counts_as_repeat(height, chart.height) and repeats_down(chart, height))
+  }
+
+  for height in 1..chart.height / 2 + 1 {
+    if repeats_down(chart, height) { return height }
+  }
+
+  chart.height
+}
+
+fn repeats_across(chart: Grid, width: Side) -> Bool {
+  every y in 0..chart.height {
+    every x in 0..chart.width { chart.rows[y][x] == chart.rows[y][x % width] }
+  }
+}
+
+fn repeats_down(chart: Grid, height: Side) -> Bool {
+  every y in 0..chart.height {
+    every x in 0..chart.width { chart.rows[y][x] == chart.rows[y % height][x] }
+  }
+}
+
+// These two lemmas are why the width and the height can be found separately.
+proof fn repeats_both_ways(chart: Grid, width: Side, height: Side) {
+  require repeats_across(chart, width), repeats_down(chart, height)
+  claim repeats_corner(chart, width, height)
+}
+
+proof fn repeats_each_way(chart: Grid, width: Side, height: Side) {
+  claim if repeats_corner(chart, width, height) {
+    repeats_across(chart, width) and repeats_down(chart, height)
+  }
+}
