@@ -30,8 +30,8 @@ test "a chart has at most 256 stitches, 256 rows and 64 colors" {
   expect parse("X".repeat(256)).grid.width == 256 and parse("X\n".repeat(256)).grid.height == 256
   expect parse("X".repeat(257)) fails :too_large
   expect parse("X\n".repeat(257)) fails :too_large
-  expect parse(grid.standard_symbols).grid.standard_lines() == [grid.standard_symbols]
-  expect parse(grid.standard_symbols + "#") fails :too_many_colors
+  expect parse(grid.standard_alphabet).grid.standard_lines() == [grid.standard_alphabet]
+  expect parse(grid.standard_alphabet + "#") fails :too_many_colors
 }
 
 test "any file is either refused or drawn with the symbols that it has" (file: List<u8>) {

@@ -4,11 +4,12 @@ import json { Json }
 import multipart
 import server/http { Anyone, Created, Request, Response, SignedIn }
 import server/verbs { Verbs }
+import ./analysis { Analysis, analyze }
 import ./chart_text
-import ./grid { max_colors, max_side }
+import ./grid { max_colors, max_side, standard_symbols }
 import ./paging { Listing, Paging, listing }
 import ./state { Chart, Credit, FileName, Notes, Original, Title, database }
-import ./tile { smallest_tile }
+import ./views { TileView, TransformationView, tile_view, transformation_view }
 
 const max_file_bytes = 512 << 10
 
@@ -25,8 +26,6 @@ pub fn add_routes(edit router: http.Router<Text>) {
 
 data CreditView is Json { member_id: Text, name: Text }
 
-pub data TileView is Json { width: Int, height: Int, rows: List<Text> }
-
 data ChartView is Json {
   id: Text,
   title: Text,
@@ -37,9 +36,12 @@ data ChartView is Json {
   width: Int,
   height: Int,
   tile: TileView,
+  family_id: Text,
+  to_family: TransformationView,
 }
 
 fn chart_view(id: Str, chart: Chart) -> ChartView {
+  Analysis { drawing, tile, family_id, to_family } = chart.analysis
   ChartView {
     id,
     title: chart.title,
@@ -47,13 +49,11 @@ fn chart_view(id: Str, chart: Chart) -> ChartView {
     credit: CreditView { member_id: chart.credit.member_id, name: chart.credit.name },
     uploaded_at: chart.uploaded_at,
     file_name: chart.original.file_name,
-    width: chart.drawing.grid.width,
-    height: chart.drawing.grid.height,
-    tile: TileView {
-      width: chart.tile.width,
-      height: chart.tile.height,
-      rows: chart.tile.lines(chart.drawing.symbols),
-    },
+    width: drawing.grid.width,
+    height: drawing.grid.height,
+    tile: tile_view(tile, drawing.symbols),
+    family_id,
+    to_family: transformation_view(to_family, drawing.symbols, standard_symbols),
   }
 }
 
@@ -100,17 +100,16 @@ fn add_chart(caller: SignedIn<Text>, request: Request, form: multipart.Form) -> 
   title = error.check_field("title", Title.of(sent_title), "must have 1 to 200 characters")
   notes = error.check_field("notes", Notes.of(sent_notes), "can have at most 10,000 characters")
   original = original_in(form)
-  (drawing, tile) = request.compute(() => {
-    parsed = chart_text.parse(original.bytes) catch problem { fail refusal(problem) }
-    (parsed, smallest_tile(parsed.grid))
+  (analysis, family_tile) = request.compute(() => {
+    analyze(original.bytes) catch problem { fail refusal(problem) }
   })
 
   database.write(request, caller, (state, tx) => {
     member = tx.members.get(tx.user_id) else panic("only a member's change is run")
     credit = Credit { member_id: tx.user_id, name: member.name }
-    chart = Chart { title, notes, credit, uploaded_at: tx.now, original, drawing, tile }
+    chart = Chart { title, notes, credit, uploaded_at: tx.now, original, analysis }
     id = tx.new_id()
-    state.charts.insert(id, chart)
+    state.add_chart(id, chart, family_tile)
     Created(chart_view(id, chart)).respond()
   })
 }

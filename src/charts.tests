@@ -118,3 +118,15 @@ test "a chart shows its tile in its own symbols" {
     expect chart.json_at("tile") == `{"width":3,"height":2,"rows":["■□□","□□□"]}`
   })
 }
+
+test "a chart states how its tile becomes its family's" {
+  with_server(() => {
+    ann = sign_up("ann")
+    first = upload(ann, "....X\n.O.XX\n.O.X.\n")
+    other = upload(ann, "w-b--\n----w\nw-b-w\n")
+    expect other.text_at("family_id") == first.text_at("family_id")
+    expect other.json_at("to_family")
+      == `{"mirror_left_right":true,"mirror_top_bottom":false,`
+        + `"shift_left":1,"shift_up":1,"colors":{"-":".","w":"X","b":"O"}}`
+  })
+}

@@ -1,10 +1,11 @@
 // A rectangle of stitches, which is what a chart and a tile both are.
 
 pub const max_side = 256
+pub const max_colors = 64
 
 // The symbols for a tile that's nobody's in particular, such as a family's.
-pub const standard_symbols = ".XO+ABCDEFGHIJKLMNPQRSTUVWYZabcdefghijklmnopqrstuvwxyz0123456789"
-pub const max_colors = 64
+pub const standard_alphabet = ".XO+ABCDEFGHIJKLMNPQRSTUVWYZabcdefghijklmnopqrstuvwxyz0123456789"
+pub const standard_symbols: List<Text> = standard_alphabet.char_list().map(symbol => "{symbol}")
 
 pub type Side = Int where 1 <= it <= max_side
 
@@ -39,6 +40,4 @@ pub fn Grid.lines(self, symbols: [Text]) -> List<Text> {
   @rows.map(row => row.map(color => symbols[color]).join(""))
 }
 
-pub fn Grid.standard_lines(self) -> List<Text> {
-  @lines(standard_symbols.char_list().map(symbol => "{symbol}"))
-}
+pub fn Grid.standard_lines(self) -> List<Text> { @lines(standard_symbols) }

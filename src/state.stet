@@ -1,8 +1,9 @@
 // The stored data, and the rules that every change has to pass.
 import server/saved_state { Tx }
 import server/store
-import ./chart_text { Drawing }
+import ./analysis { Analysis }
 import ./grid { Grid }
+import ./motif
 
 const max_charts_per_member = 10_000
 const max_chart_bytes_per_member = 64 << 20
@@ -23,23 +24,33 @@ pub data Chart {
   credit: Credit,
   uploaded_at: Moment,
   original: Original,
-  drawing: Drawing,
-  tile: Grid,
+  analysis: Analysis,
 }
 
-pub data ChartIndexes { member: store.Index<Text> }
+pub data ChartIndexes { member: store.Index<Text>, family: store.Index<Text> }
 
 pub ChartIndexes is store.Indexes<Text, Chart> {
   fn add_keys(edit self, _id: Text, chart: Chart) {
     @member.add_amount(chart.credit.member_id, chart.original.bytes.size)
+    @family.add(chart.analysis.family_id)
   }
 }
 
+// A family holds nothing of any one chart's, so it's the same whichever came first.
+pub data Family { tile: Grid }
+
 pub type State {
   pub charts: store.Table<Text, Chart, store.InMemory, ChartIndexes> = store.Table(),
+  pub families: store.Table<Text, Family> = store.Table(),
 }
 
 pub State is store.Tables
+
+pub fn State.add_chart(edit self, id: Str, take chart: Chart, family_tile: Grid) {
+  family_id = chart.analysis.family_id
+  if not @families.has(family_id) { @families.insert(family_id, Family { tile: family_tile }) }
+  @charts.insert(id, chart)
+}
 
 pub const database = saved_state.Database<State>.new()
 
@@ -48,7 +59,7 @@ pub State is saved_state.Stored {
 
   fn rules(before: State, after: State, edit tx: Tx) {
     // A new table won't compile until it's listed here.
-    State { charts } = after
+    State { charts, families } = after
 
     charts_are_fixed = charts.all_old_rows(before.charts, _ => false)
     kept_charts_are_fixed = tx.keeps_rule("a chart is never changed or removed", charts_are_fixed)
@@ -58,6 +69,27 @@ pub State is saved_state.Stored {
       charts.all_new_values(before.charts, chart => chart.credit.member_id, id => id == tx.user_id)
     kept_true_credit = tx.keeps_rule("a chart is credited to its uploader", true_credit)
     proved require kept_true_credit
+
+    families_are_fixed = families.all_old_rows(before.families, _ => false)
+    kept_families_are_fixed =
+      tx.keeps_rule("a family is never changed or removed", families_are_fixed)
+    proved require kept_families_are_fixed
+
+    named_by_tile = families.all_changes(before.families, (id, _, family) => {
+      family is some(added) and id == motif.family_id(added.tile)
+    })
+
+    tx.guard_rule("a family is named after its tile", named_by_tile)
+
+    exact_match = charts.all_new_values(
+      before.charts,
+      chart => chart.analysis,
+      analysis => {
+        families.get(analysis.family_id) is some(family)
+          and analysis.to_family.turns(analysis.tile, family.tile)
+      },
+    )
+    tx.guard_rule("a chart's tile turns exactly into its family's", exact_match)
 
     within_quota = charts.all_new_values(
       before.charts,

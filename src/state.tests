@@ -1,6 +1,11 @@
 // These tests break each rule in `State.rules` on purpose. The routes never do, so nothing else
 // would notice if a rule were weakened or removed.
+import ./analysis { analyze }
 import ./samples { grid_of }
+
+fn analyzed(file: Str) -> (Analysis, Grid) {
+  analyze(file) catch _ { panic("the file is valid") }
+}
 
 fn chart_by(member_id: Str, file_size: Size = 1) -> Chart {
   Chart {
@@ -9,15 +14,14 @@ fn chart_by(member_id: Str, file_size: Size = 1) -> Chart {
     credit: Credit { member_id, name: member_id },
     uploaded_at: Moment.epoch(),
     original: Original { file_name: "star.txt", bytes: List.filled(file_size, u8('X')) },
-    drawing: Drawing { symbols: ["X"], grid: grid_of("X") },
-    tile: grid_of("X"),
+    analysis: analyzed("X..").0,
   }
 }
 
 // Returns the rule that `user_id` breaks by this edit, or "". At the start, Ann has the chart "a".
 fn broken_by(user_id: Str, make_edit: fn(edit State)) -> Text {
   var before = State {}
-  before.charts.insert("a", chart_by("ann"))
+  before.add_chart("a", chart_by("ann"), analyzed("X..").1)
   var after = copy before, tx = saved_state.fake_tx(user_id, Moment.epoch())
   make_edit(edit after)
   saved_state.run_rules(before, after, edit tx)
@@ -44,4 +48,23 @@ test "a member's charts are limited in number and in size" {
   expect broken_by("ann", state => add_charts(edit state, 10_000, 1)).contains("at most")
   expect broken_by("ann", state => add_charts(edit state, 1, (64 << 20) - 1)) == ""
   expect broken_by("ann", state => add_charts(edit state, 1, 64 << 20)).contains("at most")
+}
+
+test "a family is fixed, and named after its tile" {
+  id = chart_by("ann").analysis.family_id
+  other = Family { tile: grid_of(".XO") }
+  expect broken_by("ann", state => state.families.remove(id)).contains("never changed")
+  expect broken_by("ann", state => state.families.put(id, other)).contains("never changed")
+  expect broken_by("ann", state => state.families.insert("f", other)).contains("named after")
+}
+
+test "a chart joins a family only by an exact transformation" {
+  var chart = chart_by("ann")
+  match each("placement", "tile", "family") {
+    "placement" => chart.analysis.to_family.placement.left += 1
+    "tile" => chart.analysis.tile = grid_of(".XO")
+    else => chart.analysis.family_id = "missing"
+  }
+
+  expect broken_by("ann", state => state.charts.insert("b", chart)).contains("turns exactly")
 }
