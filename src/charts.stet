@@ -24,9 +24,9 @@ pub fn add_routes(edit router: http.Router<Text>) {
   })
 }
 
-data CreditView is Json { member_id: Text, name: Text }
+pub data CreditView is Json { member_id: Text, name: Text }
 
-data ChartView is Json {
+pub data ChartView is Json {
   id: Text,
   title: Text,
   notes: Text,
@@ -40,7 +40,7 @@ data ChartView is Json {
   to_family: TransformationView,
 }
 
-fn chart_view(id: Str, chart: Chart) -> ChartView {
+pub fn chart_view(id: Str, chart: Chart) -> ChartView {
   Analysis { drawing, tile, family_id, to_family } = chart.analysis
   ChartView {
     id,

@@ -11,11 +11,13 @@ import server/members
 import server/saved_state
 import ./accounts
 import ./charts
+import ./families
 import ./state { database }
 
 fn add_routes(edit router: http.Router<Text>) {
   accounts.add_routes(edit router)
   charts.add_routes(edit router)
+  families.add_routes(edit router)
   router.health("/healthz", () => true)
 }
 

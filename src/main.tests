@@ -5,7 +5,10 @@ import server/scenarios
 import ./scenes { log_in, sign_up, upload, with_server }
 
 // Anyone may read the whole library.
-const public_routes: List<access_test.Exception> = [:shared("GET /charts/*")]
+const public_routes: List<access_test.Exception> = [
+  :shared("GET /charts/*"),
+  :shared("GET /families/*"),
+]
 
 fn set_up_member(name: Str) -> Customer {
   (member, spare) = (sign_up(name), log_in(name))

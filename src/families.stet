@@ -1,0 +1,67 @@
+// The routes for browsing families.
+import error
+import json { Json }
+import server/http { Anyone, Request }
+import server/verbs { Verbs }
+import ./charts { ChartView, chart_view }
+import ./grid { Side, standard_symbols }
+import ./paging { Listing, PageSize, Paging, listing, usual_page_size }
+import ./state { Family, State, database }
+import ./views { TileView, tile_view }
+
+pub fn add_routes(edit router: http.Router<Text>) {
+  router.read("GET /families", list_families)
+  router.read("GET /families/:id", show_family)
+  router.read("GET /families/:id/charts", list_family_charts)
+}
+
+type StitchCount = Int where it >= 1
+
+// Returns how many times a tile goes around, or none if the pattern would break where it meets.
+fn repeats_around(tile_width: Side, stitches: StitchCount) -> Int? {
+  claim if result is some(repeats) { repeats >= 1 and repeats * tile_width == stitches }
+  claim if result is none {
+    every repeats in 1..=stitches { repeats * tile_width != stitches }
+  }
+
+  if stitches % tile_width == 0 { stitches / tile_width } else { none }
+}
+
+// `repeats` is only there when a stitch count was asked for.
+data FamilyView is Json { id: Text, tile: TileView, chart_count: Int, repeats: Int? = none }
+
+fn family_view(state: State, id: Str, family: Family) -> FamilyView {
+  FamilyView {
+    id,
+    tile: tile_view(family.tile, standard_symbols),
+    chart_count: state.charts.count_by(it => it.family, id),
+  }
+}
+
+data Search is http.Query {
+  stitches: StitchCount? = none,
+  from: Text = "",
+  limit: PageSize = usual_page_size,
+}
+
+fn list_families(_: Anyone, request: Request, search: Search) -> Listing<FamilyView> {
+  database.read(request, state => {
+    listing(state.families.all().page(search.from, search.limit, (id, family) => {
+      stitches = search.stitches else return some(family_view(state, id, family))
+      repeats = try repeats_around(family.tile.width, stitches)
+      FamilyView { ..family_view(state, id, family), repeats }
+    }))
+  })
+}
+
+fn show_family(_: Anyone, request: Request, id: Str) -> FamilyView {
+  database.read(request, state => family_view(state, id, error.found(state.families.get(id))))
+}
+
+fn list_family_charts(_: Anyone, request: Request, id: Str, paging: Paging) -> Listing<ChartView> {
+  database.read(request, state => {
+    if not state.families.has(id) { fail error.not_found() }
+    oldest_first = state.charts.all_with_key(it => it.family, id)
+    listing(oldest_first.page(paging.from, paging.limit, (key, chart) => chart_view(key, chart)))
+  })
+}
