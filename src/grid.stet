@@ -25,6 +25,8 @@ pub inline fn Grid.filled_by(width: Side, height: Side, color_at: fn(Size, Size)
   }
 }
 
+pub fn Grid.fits_in(self, other: Grid) -> Bool { @width <= other.width and @height <= other.height }
+
 // The top left corner.
 pub fn Grid.corner(self, width: Side, height: Side) -> Grid {
   require width <= @width, height <= @height
