@@ -7,6 +7,7 @@ import server/verbs { Verbs }
 import ./analysis { Analysis, analyze }
 import ./chart_text
 import ./grid { max_colors, max_side, standard_symbols }
+import ./near_search
 import ./paging { Listing, Paging, listing }
 import ./state { Chart, Credit, FileName, Notes, Original, Title, database }
 import ./views { TileView, TransformationView, tile_view, transformation_view }
@@ -110,6 +111,7 @@ fn add_chart(caller: SignedIn<Text>, request: Request, form: multipart.Form) -> 
     chart = Chart { title, notes, credit, uploaded_at: tx.now, original, analysis }
     id = tx.new_id()
     state.add_chart(id, chart, family_tile)
+    near_search.schedule(edit tx, id)
     Created(chart_view(id, chart)).respond()
   })
 }

@@ -2,7 +2,7 @@
 import server/access_test { Customer }
 import server/request_search
 import server/scenarios
-import ./scenes { log_in, sign_up, upload, with_server }
+import ./scenes { admin, log_in, sign_up, upload, with_server }
 
 // Anyone may read the whole library.
 const public_routes: List<access_test.Exception> = [
@@ -13,7 +13,12 @@ const public_routes: List<access_test.Exception> = [
 fn set_up_member(name: Str) -> Customer {
   (member, spare) = (sign_up(name), log_in(name))
   expect upload(member, "X.\n..\n").status() == 201
-  Customer { people: [member], leavers: [(spare, spare.new_request("POST", "/logout", ""))] }
+  Customer {
+    people: [member],
+    staff: [admin()],
+    staff_only: ["/near-matches/*"],
+    leavers: [(spare, spare.new_request("POST", "/logout", ""))],
+  }
 }
 
 test "no member can change what's another's" with scenarios {

@@ -1,9 +1,13 @@
 // Helpers for the tests that run the real server on a simulated network, disk and clock.
 import multipart
-import server/scenarios { Reply, TestClient, anonymous, as_user }
+import server/scenarios { Reply, TestClient, anonymous, as_user, becomes_true }
 import ./main
 
-pub fn with_server(scene: fn()) { scenarios.run(main.main, scene) }
+pub fn with_server(scene: fn()) {
+  scenarios.run(main.main, settings: ["ADMIN_NAME=aino", "ADMIN_PASSWORD=aino password"], scene)
+}
+
+pub fn admin() -> TestClient { log_in("aino") }
 
 pub fn sign_up(name: Str) -> TestClient { enter("/join", name) }
 
@@ -21,4 +25,13 @@ pub fn post_form(client: TestClient, parts: [multipart.Part]) -> Reply {
 
 pub fn upload(client: TestClient, file: [u8]) -> Reply {
   post_form(client, [:field("title", "Tähti"), :file("chart", "tähti.txt", "text/plain", file)])
+}
+
+pub const star = "...X....\n..XXX...\n.XX.XX..\nXX...XX.\n.XX.XX..\n..XXX...\n...X....\n........\n"
+
+// Returns the moderators' queue, once every chart has been searched.
+pub fn settled_queue() -> Reply {
+  moderator = admin()
+  expect becomes_true(30m, () => moderator.get("/near-matches").int_at("charts_waiting") == 0)
+  moderator.get("/near-matches")
 }

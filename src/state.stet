@@ -4,6 +4,7 @@ import server/store
 import ./analysis { Analysis }
 import ./grid { Grid }
 import ./motif
+import ./overlay { Overlay }
 
 const max_charts_per_member = 10_000
 const max_chart_bytes_per_member = 64 << 20
@@ -39,9 +40,28 @@ pub ChartIndexes is store.Indexes<Text, Chart> {
 // A family holds nothing of any one chart's, so it's the same whichever came first.
 pub data Family { tile: Grid }
 
+// Two families are suggested at most once, by the first two of their charts that are found near.
+pub data NearMatch {
+  families: (Text, Text),
+  tile_chart_id: Text,
+  target_chart_id: Text,
+  overlay: Overlay,
+} where families.0 < families.1
+
+pub fn family_pair(a: Str, b: Str) -> (Text, Text) {
+  if a < b { (a, b) } else { (b, a) }
+}
+
+pub data NearMatchIndexes { families: store.Index<(Text, Text)> }
+
+pub NearMatchIndexes is store.Indexes<Text, NearMatch> {
+  fn add_keys(edit self, _id: Text, near: NearMatch) { @families.add_unique(near.families) }
+}
+
 pub type State {
   pub charts: store.Table<Text, Chart, store.InMemory, ChartIndexes> = store.Table(),
   pub families: store.Table<Text, Family> = store.Table(),
+  pub near_matches: store.Table<Text, NearMatch, store.InMemory, NearMatchIndexes> = store.Table(),
 }
 
 pub State is store.Tables
@@ -52,14 +72,20 @@ pub fn State.add_chart(edit self, id: Str, take chart: Chart, family_tile: Grid)
   @charts.insert(id, chart)
 }
 
+pub fn State.may_suggest(self, family: Str, other_family: Str) -> Bool {
+  family != other_family
+    and @near_matches.count_by(it => it.families, family_pair(family, other_family)) == 0
+}
+
 pub const database = saved_state.Database<State>.new()
 
 pub State is saved_state.Stored {
   keeps_members = true
+  keeps_jobs = true
 
   fn rules(before: State, after: State, edit tx: Tx) {
     // A new table won't compile until it's listed here.
-    State { charts, families } = after
+    State { charts, families, near_matches: _ } = after
 
     charts_are_fixed = charts.all_old_rows(before.charts, _ => false)
     kept_charts_are_fixed = tx.keeps_rule("a chart is never changed or removed", charts_are_fixed)

@@ -1,0 +1,62 @@
+// The routes for reviewing near matches.
+import json { Json }
+import server/http { Request, Staff }
+import server/verbs { Verbs }
+import ./grid { Grid }
+import ./near_search
+import ./overlay { Stitch }
+import ./paging { Paging }
+import ./state { Chart, NearMatch, State, database }
+import ./views { TileView, TransformationView, tile_view, transformation_view }
+
+pub fn add_routes(edit router: http.Router<Text>) {
+  router.read("GET /near-matches", list_near_matches)
+}
+
+data SideView is Json { chart_id: Text, family_id: Text, title: Text, tile: TileView }
+
+// `from`'s tile, transformed and repeated, gives `to`'s, except at `differences`. Those count from
+// 0 at the top left.
+data NearMatchView is Json {
+  id: Text,
+  from: SideView,
+  to: SideView,
+  transformation: TransformationView,
+  differences: List<Stitch>,
+}
+
+fn near_match_view(state: State, id: Str, near: NearMatch) -> NearMatchView {
+  from = state.charts.get(near.tile_chart_id) else panic("a chart is never removed")
+  to = state.charts.get(near.target_chart_id) else panic("a chart is never removed")
+  compared = to.analysis.drawing.grid.corner(near.overlay.width, near.overlay.height)
+  NearMatchView {
+    id,
+    from: side_view(near.tile_chart_id, from, from.analysis.tile),
+    to: side_view(near.target_chart_id, to, compared),
+    transformation: transformation_view(
+      near.overlay.transformation, from.analysis.drawing.symbols, to.analysis.drawing.symbols,
+    ),
+    differences: near.overlay.differences,
+  }
+}
+
+fn side_view(chart_id: Str, chart: Chart, tile: Grid) -> SideView {
+  SideView {
+    chart_id,
+    family_id: chart.analysis.family_id,
+    title: chart.title,
+    tile: tile_view(tile, chart.analysis.drawing.symbols),
+  }
+}
+
+data Queue { items: List<NearMatchView>, next: Text?, charts_waiting: Int }
+Queue is Json { writes_null = true }
+
+fn list_near_matches(_: Staff<Text>, request: Request, paging: Paging) -> Queue {
+  charts_waiting = near_search.charts_waiting()
+  database.read(request, state => {
+    page = state.near_matches.all()
+      .page(paging.from, paging.limit, (id, near) => near_match_view(state, id, near))
+    Queue { items: page.items, next: page.next, charts_waiting }
+  })
+}

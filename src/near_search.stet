@@ -1,0 +1,117 @@
+// Compares each new chart with the earlier ones, in the background, and saves the near matches.
+import cores
+import error
+import json { Json }
+import tasks
+import server/http
+import server/jobs
+import server/saved_state { Tx }
+import ./analysis { Analysis }
+import ./overlay { Overlay }
+import ./state { NearMatch, State, database, family_pair }
+
+// A job stops at either of these and leaves the rest to a new one, so that members take turns.
+const max_charts_per_job = 200
+const max_time_per_job = 1s
+
+// The charts up to `done_through` have been compared already.
+data Search { chart_id: Text, done_through: Text = "" }
+Search is Json { is_saved = true }
+
+data Searches {}
+
+Searches is jobs.Queue {
+  name = "near_match_searches"
+  Value = Search
+}
+
+// Call this in the change that saves the chart.
+pub fn schedule(edit tx: Tx, chart_id: Str) {
+  Searches {}.add(edit tx, tx.user_id, Search { chart_id })
+}
+
+pub fn charts_waiting() -> Int { database.jobs().count(Searches {}) }
+
+pub fn run_in_background(edit router: http.Router<Text>) {
+  // The slowest pair of charts takes a few seconds.
+  options = jobs.Options {
+    max_concurrent: 2,
+    max_concurrent_per_owner: 1,
+    limits: tasks.Limits { cpu: :total(50s) },
+  }
+
+  router.background(() => Searches {}.run(database, :one_peer, search_some, save, options))
+}
+
+// `rest` is none once every earlier chart has been compared.
+data Progress { found: List<NearMatch>, rest: Search? }
+
+fn search_some(job: jobs.Job<Search>) -> Progress {
+  Search { chart_id, done_through } = job.value
+  started = Clock.monotonic()
+  chart = analysis_of(chart_id)
+  earlier = database.state().charts
+    .all()
+    .after(done_through)
+    .before(chart_id)
+    .limit(max_charts_per_job)
+    .keys()
+
+  var found = List<NearMatch>()
+  for at, other_id in earlier {
+    other = analysis_of(other_id)
+    if database.state().may_suggest(chart.family_id, other.family_id) {
+      near = cores.compute(() => compare(chart_id, chart, other_id, other))
+        else fail error.unavailable("the comparison was interrupted")
+      if near is some(suggestion) { found.push(suggestion) }
+    }
+
+    if at + 1 == max_charts_per_job or Clock.monotonic() - started > max_time_per_job {
+      return Progress { found, rest: Search { chart_id, done_through: other_id } }
+    }
+  }
+
+  Progress { found, rest: none }
+}
+
+fn analysis_of(chart_id: Str) -> Analysis {
+  database.state().charts.read(chart_id, chart => chart.analysis)
+    else panic("a chart is never removed")
+}
+
+fn save(edit state: State, edit tx: Tx, search: Search, progress: Progress) {
+  for near in progress.found {
+    if state.may_suggest(near.families.0, near.families.1) {
+      state.near_matches.insert(tx.new_id(), near)
+    }
+  }
+
+  if progress.rest is some(rest) {
+    owner = state.charts.read(search.chart_id, chart => chart.credit.member_id)
+      else panic("a chart is never removed")
+    Searches {}.add(edit tx, owner, rest)
+  }
+}
+
+// It tries both ways round, so it doesn't matter which chart came first.
+fn compare(a_id: Str, a: Analysis, b_id: Str, b: Analysis) -> NearMatch? {
+  families = family_pair(a.family_id, b.family_id)
+  if lay_tile(b, over: a) is some(overlay) {
+    return NearMatch { families, tile_chart_id: b_id, target_chart_id: a_id, overlay }
+  }
+
+  NearMatch {
+    families,
+    tile_chart_id: a_id,
+    target_chart_id: b_id,
+    overlay: try lay_tile(a, over: b),
+  }
+}
+
+// Charts are compared as they were drawn, and not by their families' tiles, since a standard shift
+// would move the edge of a cut-off repeat into the middle.
+fn lay_tile(chart: Analysis, over: Analysis) -> Overlay? {
+  if chart.tile.fits_in(over.tile) { return overlay.find(chart.tile, over.tile) }
+  if chart.tile.fits_in(over.drawing.grid) { return overlay.find(chart.tile, over.drawing.grid) }
+  none
+}

@@ -1,0 +1,59 @@
+import server/scenarios { wait }
+import ./scenes { settled_queue, sign_up, star, upload, with_server }
+
+with scenarios
+
+const flawed_star: Text = star.replace("XX...XX.", "XX.X.XX.")
+
+test "a copy with one wrong stitch stays apart, and is shown to the moderators once" {
+  with_server(() => {
+    ann = sign_up("ann")
+    files = if each(false, true) { [star, flawed_star[..]] } else { [flawed_star[..], star] }
+    charts = files.map(file => upload(ann, file))
+    for file in files { _ = upload(ann, file.replace("X", "#")) }
+    _ = upload(ann, "XX..\nXX..\n..XX\n..XX")
+    expect charts[0].text_at("family_id") != charts[1].text_at("family_id")
+
+    queue = settled_queue()
+    expect queue.int_at("items.size") == 1
+    expect queue.text_at("items.0.from.chart_id") == charts[0].text_at("id")
+    expect queue.text_at("items.0.to.chart_id") == charts[1].text_at("id")
+    expect queue.json_at("items.0.differences") == `[{"x":3,"y":3}]`
+  })
+}
+
+test "a tile that looks like a cut-off repeat is shown to the moderators" {
+  with_server(() => {
+    ann = sign_up("ann")
+    files: [Str; 2] = ["X..X..X", each("XX..X..", "X..X..XX..X..X")]
+    first = each(0, 1)
+    for file in [files[first], files[1 - first]] { _ = upload(ann, file) }
+    queue = settled_queue()
+    expect queue.int_at("items.size") == 1 and queue.json_at("items.0.differences") == "[]"
+  })
+}
+
+test "a search goes on past the charts that one job takes" {
+  set_time_limit(120s)
+  with_server(() => {
+    ann = sign_up("ann")
+    for _ in 0..max_charts_per_job { _ = upload(ann, "X") }
+    for file in [star, flawed_star] { _ = upload(ann, file) }
+    expect settled_queue().int_at("items.size") == 1
+  })
+}
+
+test "whatever fails, a saved chart is searched" {
+  set_time_limit(120s)
+  with_server(() => {
+    ann = sign_up("ann")
+    _ = upload(ann, star)
+    simulate(() => {
+      _ = upload(ann, flawed_star)
+      wait(2s)
+    })
+
+    saved = ann.get("/charts").int_at("items.size")
+    expect settled_queue().int_at("items.size") == saved - 1
+  })
+}
