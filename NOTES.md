@@ -25,3 +25,5 @@
 ## Other rules
 - An upload that's sent again under its `idempotency-key` isn't saved twice. It gets 409, and not
   the first response.
+- A pair of families is suggested once, whatever is decided. Any moderator can change a decision,
+  and only the latest is kept.

@@ -5,10 +5,6 @@ import server/members
 import server/verbs { Verbs }
 import ./state { database }
 
-// A higher role includes the lower ones.
-pub const moderator_role = 1
-pub const admin_role = 2
-
 pub fn add_routes(edit router: http.Router<Text>) {
   router.write("POST /logout", log_out)
 

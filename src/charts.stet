@@ -9,7 +9,7 @@ import ./chart_text
 import ./grid { max_colors, max_side, standard_symbols }
 import ./near_search
 import ./paging { Listing, Paging, listing }
-import ./state { Chart, Credit, FileName, Notes, Original, Title, database }
+import ./state { Chart, FileName, Notes, Original, Title, credit_for, database }
 import ./views { TileView, TransformationView, tile_view, transformation_view }
 
 const max_file_bytes = 512 << 10
@@ -106,9 +106,7 @@ fn add_chart(caller: SignedIn<Text>, request: Request, form: multipart.Form) -> 
   })
 
   database.write(request, caller, (state, tx) => {
-    member = tx.members.get(tx.user_id) else panic("only a member's change is run")
-    credit = Credit { member_id: tx.user_id, name: member.name }
-    chart = Chart { title, notes, credit, uploaded_at: tx.now, original, analysis }
+    chart = Chart { title, notes, credit: credit_for(tx), uploaded_at: tx.now, original, analysis }
     id = tx.new_id()
     state.add_chart(id, chart, family_tile)
     near_search.schedule(edit tx, id)

@@ -13,6 +13,7 @@ pub fn add_routes(edit router: http.Router<Text>) {
   router.read("GET /families", list_families)
   router.read("GET /families/:id", show_family)
   router.read("GET /families/:id/charts", list_family_charts)
+  router.read("GET /families/:id/variants", list_variants)
 }
 
 type StitchCount = Int where it >= 1
@@ -63,5 +64,17 @@ fn list_family_charts(_: Anyone, request: Request, id: Str, paging: Paging) -> L
     if not state.families.has(id) { fail error.not_found() }
     oldest_first = state.charts.all_with_key(it => it.family, id)
     listing(oldest_first.page(paging.from, paging.limit, (key, chart) => chart_view(key, chart)))
+  })
+}
+
+// The families that a moderator has accepted as variants of this one.
+fn list_variants(_: Anyone, request: Request, id: Str, paging: Paging) -> Listing<FamilyView> {
+  database.read(request, state => {
+    if not state.families.has(id) { fail error.not_found() }
+    accepted = state.near_matches.all_with_key(it => it.variant_of, id)
+    listing(accepted.page(paging.from, paging.limit, (_, near) => {
+      other = if near.families.0 == id { near.families.1 } else { near.families.0 }
+      family_view(state, other, state.families.get(other) else panic("a family is never removed"))
+    }))
   })
 }

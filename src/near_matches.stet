@@ -1,16 +1,18 @@
 // The routes for reviewing near matches.
+import error
 import json { Json }
-import server/http { Request, Staff }
+import server/http { Request, Response, Staff }
 import server/verbs { Verbs }
 import ./grid { Grid }
 import ./near_search
 import ./overlay { Stitch }
-import ./paging { Paging }
-import ./state { Chart, NearMatch, State, database }
+import ./paging { PageSize, usual_page_size }
+import ./state { Chart, NearMatch, Review, State, Verdict, credit_for, database }
 import ./views { TileView, TransformationView, tile_view, transformation_view }
 
 pub fn add_routes(edit router: http.Router<Text>) {
   router.read("GET /near-matches", list_near_matches)
+  router.write("PUT /near-matches/:id", decide)
 }
 
 data SideView is Json { chart_id: Text, family_id: Text, title: Text, tile: TileView }
@@ -23,6 +25,9 @@ data NearMatchView is Json {
   to: SideView,
   transformation: TransformationView,
   differences: List<Stitch>,
+  verdict: Verdict,
+  reviewed_by: Text?,
+  reviewed_at: Moment?,
 }
 
 fn near_match_view(state: State, id: Str, near: NearMatch) -> NearMatchView {
@@ -37,6 +42,9 @@ fn near_match_view(state: State, id: Str, near: NearMatch) -> NearMatchView {
       near.overlay.transformation, from.analysis.drawing.symbols, to.analysis.drawing.symbols,
     ),
     differences: near.overlay.differences,
+    verdict: near.verdict(),
+    reviewed_by: near.review?.moderator.name,
+    reviewed_at: near.review?.reviewed_at,
   }
 }
 
@@ -52,11 +60,34 @@ fn side_view(chart_id: Str, chart: Chart, tile: Grid) -> SideView {
 data Queue { items: List<NearMatchView>, next: Text?, charts_waiting: Int }
 Queue is Json { writes_null = true }
 
-fn list_near_matches(_: Staff<Text>, request: Request, paging: Paging) -> Queue {
+data Wanted is http.Query {
+  verdict: Verdict = :pending,
+  from: Text = "",
+  limit: PageSize = usual_page_size,
+}
+
+fn list_near_matches(_: Staff<Text>, request: Request, wanted: Wanted) -> Queue {
   charts_waiting = near_search.charts_waiting()
   database.read(request, state => {
-    page = state.near_matches.all()
-      .page(paging.from, paging.limit, (id, near) => near_match_view(state, id, near))
+    page = state.near_matches
+      .all_with_key(it => it.verdict, wanted.verdict.name)
+      .page(wanted.from, wanted.limit, (id, near) => near_match_view(state, id, near))
     Queue { items: page.items, next: page.next, charts_waiting }
+  })
+}
+
+data Decision is Json { verdict: Verdict }
+
+fn decide(caller: Staff<Text>, request: Request, id: Str, decision: Decision) -> Response {
+  database.write(request, caller, (state, tx) => {
+    var near = error.found(state.near_matches.get(id))
+    near.review = Review {
+      verdict: decision.verdict,
+      moderator: credit_for(tx),
+      reviewed_at: tx.now,
+    }
+
+    state.near_matches.put(id, near)
+    http.json_of(200, near_match_view(state, id, near))
   })
 }

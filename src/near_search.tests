@@ -1,9 +1,7 @@
 import server/scenarios { wait }
-import ./scenes { settled_queue, sign_up, star, upload, with_server }
+import ./scenes { flawed_star, settled_queue, sign_up, star, upload, with_server }
 
 with scenarios
-
-const flawed_star: Text = star.replace("XX...XX.", "XX.X.XX.")
 
 test "a copy with one wrong stitch stays apart, and is shown to the moderators once" {
   with_server(() => {

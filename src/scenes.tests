@@ -28,6 +28,7 @@ pub fn upload(client: TestClient, file: [u8]) -> Reply {
 }
 
 pub const star = "...X....\n..XXX...\n.XX.XX..\nXX...XX.\n.XX.XX..\n..XXX...\n...X....\n........\n"
+pub const flawed_star: Text = star.replace("XX...XX.", "XX.X.XX.")
 
 // Returns the moderators' queue, once every chart has been searched.
 pub fn settled_queue() -> Reply {

@@ -6,6 +6,10 @@ import ./grid { Grid }
 import ./motif
 import ./overlay { Overlay }
 
+// A higher role includes the lower ones.
+pub const moderator_role = 1
+pub const admin_role = 2
+
 const max_charts_per_member = 10_000
 const max_chart_bytes_per_member = 64 << 20
 
@@ -15,6 +19,12 @@ pub type FileName = Text where 1 <= it.size <= 255
 
 // The name is a copy, so that the credit outlasts the member's account.
 pub data Credit { member_id: Text, name: Text }
+
+// Names the member who is making this change.
+pub fn credit_for(tx: Tx) -> Credit {
+  member = tx.members.get(tx.user_id) else panic("only a member's change is run")
+  Credit { member_id: tx.user_id, name: member.name }
+}
 
 // The file is kept in its chart's row, so that one change saves both or neither.
 pub data Original { file_name: FileName, bytes: List<u8> }
@@ -40,22 +50,41 @@ pub ChartIndexes is store.Indexes<Text, Chart> {
 // A family holds nothing of any one chart's, so it's the same whichever came first.
 pub data Family { tile: Grid }
 
+pub type Verdict = pending | variant | different
+
+// The latest decision on a near match.
+pub data Review { verdict: Verdict, moderator: Credit, reviewed_at: Moment }
+
 // Two families are suggested at most once, by the first two of their charts that are found near.
 pub data NearMatch {
   families: (Text, Text),
   tile_chart_id: Text,
   target_chart_id: Text,
   overlay: Overlay,
+  review: Review? = none,
 } where families.0 < families.1
+
+pub fn NearMatch.verdict(self) -> Verdict { @review?.verdict else :pending }
 
 pub fn family_pair(a: Str, b: Str) -> (Text, Text) {
   if a < b { (a, b) } else { (b, a) }
 }
 
-pub data NearMatchIndexes { families: store.Index<(Text, Text)> }
+pub data NearMatchIndexes {
+  families: store.Index<(Text, Text)>,
+  verdict: store.Index<Text>,
+  variant_of: store.Index<Text>,
+}
 
 pub NearMatchIndexes is store.Indexes<Text, NearMatch> {
-  fn add_keys(edit self, _id: Text, near: NearMatch) { @families.add_unique(near.families) }
+  fn add_keys(edit self, _id: Text, near: NearMatch) {
+    @families.add_unique(near.families)
+    @verdict.add(near.verdict().name)
+    if near.verdict() is :variant {
+      @variant_of.add(near.families.0)
+      @variant_of.add(near.families.1)
+    }
+  }
 }
 
 pub type State {
@@ -85,7 +114,7 @@ pub State is saved_state.Stored {
 
   fn rules(before: State, after: State, edit tx: Tx) {
     // A new table won't compile until it's listed here.
-    State { charts, families, near_matches: _ } = after
+    State { charts, families, near_matches } = after
 
     charts_are_fixed = charts.all_old_rows(before.charts, _ => false)
     kept_charts_are_fixed = tx.keeps_rule("a chart is never changed or removed", charts_are_fixed)
@@ -116,6 +145,12 @@ pub State is saved_state.Stored {
       },
     )
     tx.guard_rule("a chart's tile turns exactly into its family's", exact_match)
+
+    by_moderator = near_matches.all_changes(before.near_matches, (_, was, now) => {
+      was?.review == now?.review or tx.role >= moderator_role
+    })
+
+    tx.guard_rule("only a moderator decides a near match", by_moderator)
 
     within_quota = charts.all_new_values(
       before.charts,

@@ -68,3 +68,23 @@ test "a chart joins a family only by an exact transformation" {
 
   expect broken_by("ann", state => state.charts.insert("b", chart)).contains("turns exactly")
 }
+
+test "a member's change can suggest a near match, but can't decide one" {
+  overlay = Overlay {
+    transformation: chart_by("ann").analysis.to_family,
+    width: 3,
+    height: 1,
+    differences: [],
+  }
+
+  near = NearMatch { families: ("f", "g"), tile_chart_id: "a", target_chart_id: "b", overlay }
+  review = Review {
+    verdict: :variant,
+    moderator: chart_by("ann").credit,
+    reviewed_at: Moment.epoch(),
+  }
+
+  expect broken_by("ann", state => state.near_matches.insert("n", near)) == ""
+  expect broken_by("ann", state => state.near_matches.insert("n", NearMatch { ..near, review }))
+    .contains("only a moderator")
+}
