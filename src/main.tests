@@ -18,7 +18,7 @@ fn set_up_member(name: Str) -> Customer {
   Customer {
     people: [member],
     staff: [admin()],
-    staff_only: ["/near-matches/*"],
+    staff_only: ["/near-matches/*", "/moderators/*"],
     leavers: [(spare, spare.new_request("POST", "/logout", ""))],
   }
 }
