@@ -27,3 +27,4 @@
   the first response.
 - A pair of families is suggested once, whatever is decided. Any moderator can change a decision,
   and only the latest is kept.
+- A photo is public, and is kept as it was sent, with any record of where it was taken.

@@ -14,11 +14,13 @@ import ./charts
 import ./families
 import ./near_matches
 import ./near_search
+import ./photos
 import ./state { admin_role, database, moderator_role }
 
 fn add_routes(edit router: http.Router<Text>) {
   accounts.add_routes(edit router)
   charts.add_routes(edit router)
+  photos.add_routes(edit router)
   families.add_routes(edit router)
   near_matches.add_routes(edit router)
   near_search.run_in_background(edit router)

@@ -2,7 +2,10 @@
 import server/access_test { Customer }
 import server/request_search
 import server/scenarios
-import ./scenes { admin, flawed_star, log_in, settled_queue, sign_up, star, upload, with_server }
+import ./scenes {
+  admin, flawed_star, log_in, photos_path, picture, settled_queue, sign_up, star, upload,
+  with_server,
+}
 
 // Anyone may read the whole library.
 const public_routes: List<access_test.Exception> = [
@@ -12,7 +15,11 @@ const public_routes: List<access_test.Exception> = [
 
 fn set_up_member(name: Str) -> Customer {
   (member, spare) = (sign_up(name), log_in(name))
-  for file in [star, flawed_star[..]] { expect upload(member, file).status() == 201 }
+  for file in [star, flawed_star[..]] {
+    expect member.call_with_bytes("POST", photos_path(upload(member, file)), picture).status()
+      == 201
+  }
+
   near_match = settled_queue().text_at("items.0.id")
   expect admin().put("/near-matches/{near_match}", `{"verdict":"pending"}`).status() == 200
   Customer {

@@ -87,8 +87,7 @@ fn save(edit state: State, edit tx: Tx, search: Search, progress: Progress) {
   }
 
   if progress.rest is some(rest) {
-    owner = state.charts.read(search.chart_id, chart => chart.credit.member_id)
-      else panic("a chart is never removed")
+    owner = state.uploader_of(search.chart_id) else panic("a chart is never removed")
     Searches {}.add(edit tx, owner, rest)
   }
 }

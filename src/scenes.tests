@@ -36,3 +36,8 @@ pub fn settled_queue() -> Reply {
   expect becomes_true(30m, () => moderator.get("/near-matches").int_at("charts_waiting") == 0)
   moderator.get("/near-matches")
 }
+
+// The start of a PNG, which is all that the server looks at.
+pub const picture: List<u8> = concat([[0x89], "PNG\r\n\u{1a}\n", [0, 0, 0, 13], "IHDR", [0; 17]])
+
+pub fn photos_path(chart: Reply) -> Text { "/charts/{chart.text_at("id")}/photos" }

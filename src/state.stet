@@ -1,4 +1,5 @@
 // The stored data, and the rules that every change has to pass.
+import server/attachments
 import server/saved_state { Tx }
 import server/store
 import ./analysis { Analysis }
@@ -47,6 +48,8 @@ pub ChartIndexes is store.Indexes<Text, Chart> {
   }
 }
 
+pub data Photo { file: attachments.File, media_type: Text }
+
 // A family holds nothing of any one chart's, so it's the same whichever came first.
 pub data Family { tile: Grid }
 
@@ -89,6 +92,7 @@ pub NearMatchIndexes is store.Indexes<Text, NearMatch> {
 
 pub type State {
   pub charts: store.Table<Text, Chart, store.InMemory, ChartIndexes> = store.Table(),
+  pub photos: store.Table<(Text, Text), Photo> = store.Table(),  // by chart and id
   pub families: store.Table<Text, Family> = store.Table(),
   pub near_matches: store.Table<Text, NearMatch, store.InMemory, NearMatchIndexes> = store.Table(),
 }
@@ -101,6 +105,10 @@ pub fn State.add_chart(edit self, id: Str, take chart: Chart, family_tile: Grid)
   @charts.insert(id, chart)
 }
 
+pub fn State.uploader_of(self, chart_id: Str) -> Text? {
+  @charts.read(chart_id, chart => chart.credit.member_id)
+}
+
 pub fn State.may_suggest(self, family: Str, other_family: Str) -> Bool {
   family != other_family
     and @near_matches.count_by(it => it.families, family_pair(family, other_family)) == 0
@@ -111,10 +119,11 @@ pub const database = saved_state.Database<State>.new()
 pub State is saved_state.Stored {
   keeps_members = true
   keeps_jobs = true
+  keeps_files = true
 
   fn rules(before: State, after: State, edit tx: Tx) {
     // A new table won't compile until it's listed here.
-    State { charts, families, near_matches } = after
+    State { charts, photos, families, near_matches } = after
 
     charts_are_fixed = charts.all_old_rows(before.charts, _ => false)
     kept_charts_are_fixed = tx.keeps_rule("a chart is never changed or removed", charts_are_fixed)
@@ -151,6 +160,15 @@ pub State is saved_state.Stored {
     })
 
     tx.guard_rule("only a moderator decides a near match", by_moderator)
+
+    own_photos = photos.all_changes(before.photos, ((chart_id, _), _, photo) => {
+      after.uploader_of(chart_id) == tx.user_id or (photo is none and tx.role >= moderator_role)
+    })
+
+    tx.guard_rule(
+      "a chart's photos are its uploader's, though a moderator may remove one",
+      own_photos,
+    )
 
     within_quota = charts.all_new_values(
       before.charts,

@@ -88,3 +88,10 @@ test "a member's change can suggest a near match, but can't decide one" {
   expect broken_by("ann", state => state.near_matches.insert("n", NearMatch { ..near, review }))
     .contains("only a moderator")
 }
+
+test "only a chart's uploader gives it a photo" {
+  photo = Photo { file: attachments.fake_file(), media_type: "image/png" }
+  expect broken_by("ann", state => state.photos.insert(("a", "p"), photo)) == ""
+  expect broken_by("bo", state => state.photos.insert(("a", "p"), photo)).contains("photos")
+  expect broken_by("ann", state => state.photos.insert(("missing", "p"), photo)).contains("photos")
+}

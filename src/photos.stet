@@ -1,0 +1,76 @@
+// The routes for a chart's photos.
+import error
+import json { Json }
+import server/attachments
+import server/http { Anyone, Created, Request, Response, SignedIn }
+import server/rules
+import server/saved_state { Tx }
+import server/verbs { Verbs }
+import ./paging { Listing, Paging, listing }
+import ./state { Photo, State, database, moderator_role }
+
+const max_photo_bytes = 20 << 20
+
+pub fn add_routes(edit router: http.Router<Text>) {
+  router.read("GET /charts/:id/photos", list_photos)
+  router.stream("GET /charts/:id/photos/:photo_id", show_photo)
+  router.write("DELETE /charts/:id/photos/:photo_id", remove_photo)
+  router.with(http.Options { max_body: max_photo_bytes, stream_body: true }, group => {
+    group.write_stream("POST /charts/:id/photos", add_photo)
+  })
+}
+
+data PhotoView is Json { id: Text, media_type: Text, bytes: Int }
+
+fn photo_view(id: Str, photo: Photo) -> PhotoView {
+  PhotoView { id, media_type: photo.media_type, bytes: photo.file.blob.size }
+}
+
+fn list_photos(_: Anyone, request: Request, id: Str, paging: Paging) -> Listing<PhotoView> {
+  database.read(request, state => {
+    if not state.charts.has(id) { fail error.not_found() }
+    photos = state.photos.all().under(id)
+    listing(photos.page(paging.from, paging.limit, (key, photo) => photo_view(key.1, photo)))
+  })
+}
+
+fn show_photo(_: Anyone, edit out: http.Stream, request: Request, id: Str, photo_id: Str) {
+  photo = database.read(request, state => error.found(state.photos.get((id, photo_id))))
+  attachments.show(request, database.upload_folder(), photo.file, photo.media_type, edit out)
+}
+
+fn check_is_uploader(state: State, tx: Tx, chart_id: Str) {
+  if error.found(state.uploader_of(chart_id)) != tx.user_id {
+    fail error.forbidden("this is another member's chart")
+  }
+}
+
+fn add_photo(caller: SignedIn<Text>, edit out: http.Stream, request: Request, id: Str) {
+  attachments.receive_only(
+    [:jpeg, :png, :webp, :gif],
+    request,
+    rules.caller(caller),
+    database.upload_folder(),
+    max_photo_bytes,
+    edit out,
+    database,
+    (state, tx) => {
+      check_is_uploader(state, tx, id)
+      tx.user_id
+    },
+    (state, tx, file, file_type) => {
+      (photo_id, photo) = (tx.new_id(), Photo { file, media_type: file_type.media_type })
+      state.photos.insert((id, photo_id), photo)
+      Created(photo_view(photo_id, photo)).respond()
+    },
+  )
+}
+
+fn remove_photo(caller: SignedIn<Text>, request: Request, id: Str, photo_id: Str) -> Response {
+  database.write(request, caller, (state, tx) => {
+    if not state.photos.has((id, photo_id)) { fail error.not_found() }
+    if tx.role < moderator_role { check_is_uploader(state, tx, id) }
+    state.photos.remove((id, photo_id))
+    http.empty(204)
+  })
+}

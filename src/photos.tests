@@ -1,0 +1,45 @@
+import server/scenarios { anonymous, power_loss, start }
+import ./scenes { admin, picture, photos_path, sign_up, upload, with_server }
+
+with scenarios
+
+test "a chart's photo is shown to anyone, even after a power loss" {
+  with_server(() => {
+    ann = sign_up("ann")
+    (path, other_path) = (photos_path(upload(ann, "X.")), photos_path(upload(ann, "X.")))
+    id = ann.call_with_bytes("POST", path, picture).text_at("id")
+    power_loss()
+    start([])
+
+    expect anonymous().get(path).text_at("items.0.id") == id
+    shown = anonymous().get("{path}/{id}")
+    expect shown.bytes() == picture and shown.header("content-type") == "image/png"
+    expect anonymous().get(other_path).int_at("items.size") == 0
+    expect anonymous().get("{other_path}/{id}").status() == 404
+  })
+}
+
+test "only a chart's uploader adds a photo, and it has to be a picture" {
+  with_server(() => {
+    ann = sign_up("ann")
+    path = photos_path(upload(ann, "X."))
+    expect sign_up("bo").call_with_bytes("POST", path, picture).status() == 403
+    expect admin().call_with_bytes("POST", path, picture).status() == 403
+    expect ann.call_with_bytes("POST", path, "<svg><script></script></svg>").status() == 415
+    expect ann.call_with_bytes("POST", "/charts/nothing/photos", picture).status() == 404
+    expect ann.get(path).int_at("items.size") == 0
+  })
+}
+
+test "its uploader or a moderator can remove a photo" {
+  with_server(() => {
+    ann = sign_up("ann")
+    path = photos_path(upload(ann, "X."))
+    photo = "{path}/{ann.call_with_bytes("POST", path, picture).text_at("id")}"
+    expect sign_up("bo").delete(photo).status() == 403
+
+    remover = if each(false, true) { admin() } else { ann }
+    expect remover.delete(photo).status() == 204
+    expect anonymous().get(photo).status() == 404 and remover.delete(photo).status() == 404
+  })
+}
