@@ -33,7 +33,7 @@ pub fn schedule(edit tx: Tx, chart_id: Str) {
 pub fn charts_waiting() -> Int { database.jobs().count(Searches {}) }
 
 pub fn run_in_background(edit router: http.Router<Text>) {
-  // The slowest pair of charts takes a few seconds.
+  // The slowest pair of charts takes about a second, and many times that in a development build.
   options = jobs.Options {
     max_concurrent: 2,
     max_concurrent_per_owner: 1,

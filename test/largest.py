@@ -1,0 +1,153 @@
+#!/usr/bin/env python3
+"""Sends the largest and slowest inputs to the built server, kills it, and reads them back.
+
+It also carries out each stated transformation as README.md describes it, with none of the
+server's code.
+"""
+import json
+import os
+import random
+import subprocess
+import time
+import urllib.request
+
+SIDE = 256
+ADMIN = {"name": "aino", "password": "a long admin password"}
+rng = random.Random(1)
+opener = urllib.request.build_opener(urllib.request.ProxyHandler({}))
+
+
+def start():
+    settings = {"ADMIN_NAME": ADMIN["name"], "ADMIN_PASSWORD": ADMIN["password"]}
+    server = subprocess.Popen(
+        [os.environ["PROGRAM"]], env={**os.environ, **settings}, stdout=subprocess.PIPE
+    )
+    assert server.stdout.readline(), "the server didn't start"
+    return server
+
+
+def fetch(path, token=None, body=None, content_type="application/json"):
+    headers = {"content-type": content_type} if body else {}
+    if token:
+        headers["authorization"] = f"Bearer {token}"
+    request = urllib.request.Request(os.environ["URL"] + path, body, headers)
+    with opener.open(request, timeout=60) as reply:
+        return reply.read()
+
+
+def call(*args):
+    return json.loads(fetch(*args))
+
+
+def file_of(rows):
+    return "\n".join("".join(row) for row in rows).encode()
+
+
+def upload(token, file):
+    parts = [
+        ('name="title"', "🧤".encode() * 200),
+        ('name="notes"', "🧤".encode() * 10_000),
+        ('name="chart"; filename="chart.txt"', file),
+    ]
+    body = b"".join(
+        f"--edge\r\ncontent-disposition: form-data; {name}\r\n\r\n".encode() + value + b"\r\n"
+        for name, value in parts
+    )
+    return call("/charts", token, body + b"--edge--\r\n", "multipart/form-data; boundary=edge")
+
+
+def transformed(rows, how):
+    if how["mirror_left_right"]:
+        rows = [row[::-1] for row in rows]
+    if how["mirror_top_bottom"]:
+        rows = rows[::-1]
+    left, up = how["shift_left"], how["shift_up"]
+    rows = [row[left:] + row[:left] for row in rows[up:] + rows[:up]]
+    assert len(set(how["colors"].values())) == len(how["colors"])
+    return [[how["colors"].get(stitch) for stitch in row] for row in rows]
+
+
+def flawed_diagonals(colors, flaws):
+    """These are the slowest to compare, since almost every placement almost fits."""
+    wrong = {(rng.randrange(SIDE), rng.randrange(SIDE)) for _ in range(flaws)}
+    return [
+        [colors[(x + y + ((x, y) in wrong)) % len(colors)] for x in range(SIDE)]
+        for y in range(SIDE)
+    ]
+
+
+def check_near_match(near):
+    tile = transformed(near["from"]["tile"]["rows"], near["transformation"])
+    assert near["differences"] == [
+        {"x": x, "y": y}
+        for y, row in enumerate(near["to"]["tile"]["rows"])
+        for x, stitch in enumerate(row)
+        if tile[y % len(tile)][x % len(tile[0])] != stitch
+    ]
+
+
+def settled_queue(token):
+    deadline = time.monotonic() + 240
+    while (queue := call("/near-matches", token))["charts_waiting"] > 0:
+        assert time.monotonic() < deadline, "the search for near matches didn't finish"
+        time.sleep(0.5)
+    return queue["items"]
+
+
+def main():
+    emoji = [chr(0x1F400 + i) for i in range(64)]
+    noise = [rng.choices(emoji, k=SIDE) for _ in range(SIDE)]
+    disguise = {
+        "mirror_left_right": True,
+        "mirror_top_bottom": False,
+        "shift_left": 101,
+        "shift_up": 255,
+        "colors": dict(zip(emoji, rng.sample(emoji, 64))),
+    }
+    files = [
+        file_of(noise).ljust(512 << 10, b"\n"),
+        file_of(transformed(noise, disguise)),
+        file_of(flawed_diagonals(emoji, 12)),
+        file_of(flawed_diagonals(emoji, 12)),
+        file_of(flawed_diagonals(emoji, 0)),
+    ]
+    photo = (b"\x89PNG\r\n\x1a\n\0\0\0\rIHDR").ljust(20 << 20, b"\0")
+
+    server = start()
+    try:
+        login = json.dumps({"name": "ann", "password": "a long password"}).encode()
+        token = call("/join", None, login)["token"]
+        charts = [upload(token, file) for file in files]
+        photos = f"/charts/{charts[0]['id']}/photos"
+        photo_id = call(photos, token, photo, "image/png")["id"]
+
+        # The search for near matches is still going on.
+        server.kill()
+        server.wait()
+        server = start()
+
+        assert fetch(f"{photos}/{photo_id}") == photo
+        assert call("/charts")["items"][0] == charts[-1]
+        for chart, file in zip(charts, files):
+            assert fetch(f"/charts/{chart['id']}/original") == file
+            family = call(f"/families/{chart['family_id']}")
+            turned = transformed(chart["tile"]["rows"], chart["to_family"])
+            assert turned == [list(row) for row in family["tile"]["rows"]]
+
+        assert charts[0]["family_id"] == charts[1]["family_id"]
+        assert len(call("/families?stitches=512")["items"]) == 4
+        assert [family["repeats"] for family in call("/families?stitches=192")["items"]] == [3]
+
+        # Each flawed chart is near the flawless one, but they're too far from each other.
+        queue = settled_queue(call("/login", None, json.dumps(ADMIN).encode())["token"])
+        assert [len(near["differences"]) for near in queue] == [12, 12]
+        for near in queue:
+            check_near_match(near)
+
+        server.terminate()
+        assert server.wait(60) == 0, "the server didn't stop cleanly"
+    finally:
+        server.kill()
+
+
+main()
