@@ -8,8 +8,8 @@ import ./state { admin_role, database, moderator_role }
 
 pub fn add_routes(edit router: http.Router<Text>) {
   router.write("POST /logout", log_out)
-  router.write("PUT /moderators/:name", appoint)
-  router.write("DELETE /moderators/:name", dismiss)
+  router.write("PUT /moderators/:id", appoint)
+  router.write("DELETE /moderators/:id", dismiss)
 
   // These hash a password, so they get a longer time limit.
   router.with(members.slow, group => {
@@ -39,18 +39,18 @@ fn leave(caller: SignedIn<Text>, request: Request) -> Response {
   members.delete_account(request, caller, password, database, password_grace: 600s)
 }
 
-fn appoint(caller: Staff<Text>, request: Request, name: Str) -> Response {
-  set_role(caller, request, name, moderator_role)
+fn appoint(caller: Staff<Text>, request: Request, id: Str) -> Response {
+  set_role(caller, request, id, moderator_role)
 }
 
-fn dismiss(caller: Staff<Text>, request: Request, name: Str) -> Response {
-  set_role(caller, request, name, 0)
+fn dismiss(caller: Staff<Text>, request: Request, id: Str) -> Response {
+  set_role(caller, request, id, 0)
 }
 
-fn set_role(caller: Staff<Text>, request: Request, name: Str, role: Int) -> Response {
+fn set_role(caller: Staff<Text>, request: Request, id: Str, role: Int) -> Response {
   if caller.role < admin_role { fail error.forbidden("only an admin chooses the moderators") }
   database.write(request, caller, (_, tx) => {
-    member = error.found(tx.members.by_name(name))
+    member = error.found(tx.members.get(id))
     members.set_role(edit tx, member.id, role, members.as_staff(caller), database)
     http.empty(204)
   })

@@ -1,5 +1,5 @@
-import server/scenarios { day, wait }
-import ./scenes { admin, sign_up, with_server }
+import server/scenarios { TestClient, day, wait }
+import ./scenes { admin, sign_up, upload, with_server }
 
 with scenarios
 
@@ -12,17 +12,21 @@ test "an old session needs the password to delete the account" {
   })
 }
 
+fn id_of(member: TestClient) -> Text { upload(member, "X").text_at("credit.member_id") }
+
 test "only an admin appoints and dismisses moderators" {
   with_server(() => {
-    (ann, bo) = (sign_up("ann"), sign_up("bo"))
-    expect ann.put("/moderators/ann", "").status() == 403
-    expect admin().put("/moderators/ann", "").status() == 204
+    (ann, bo) = (sign_up("ann@example.fi"), sign_up("bo"))
+    (ann_id, bo_id, admin_id) = (id_of(ann), id_of(bo), id_of(admin()))
+    expect ann.put("/moderators/{ann_id}", "").status() == 403
+    expect admin().put("/moderators/{ann_id}", "").status() == 204
     expect ann.get("/near-matches").status() == 200
-    expect ann.put("/moderators/bo", "").status() == 403 and bo.get("/near-matches").status() == 403
+    expect ann.put("/moderators/{bo_id}", "").status() == 403
+      and bo.get("/near-matches").status() == 403
 
-    expect admin().delete("/moderators/ann").status() == 204
+    expect admin().delete("/moderators/{ann_id}").status() == 204
     expect ann.get("/near-matches").status() == 403
-    expect admin().delete("/moderators/aino").status() == 403
+    expect admin().delete("/moderators/{admin_id}").status() == 403
     expect admin().put("/moderators/nobody", "").status() == 404
   })
 }

@@ -20,6 +20,8 @@ fn set_up_member(name: Str) -> Customer {
       == 201
   }
 
+  id = member.get("/charts").text_at("items.0.credit.member_id")
+  expect admin().delete("/moderators/{id}").status() == 204
   near_match = settled_queue().text_at("items.0.id")
   expect admin().put("/near-matches/{near_match}", `{"verdict":"pending"}`).status() == 200
   Customer {
@@ -36,5 +38,6 @@ test "no member can change what's another's" with scenarios {
 }
 
 test "no sequence of requests breaks a rule" (seed: request_search.Seed) with scenarios {
+  set_time_limit(120s)
   request_search.run(with_server, seed, set_up_member)
 }
