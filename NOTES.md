@@ -16,7 +16,8 @@
    even after I leave.
 2. A chart is in a family only if the transformation shown with it turns its tile exactly into the
    family's tile, without merging two colors.
-3. The same motif is in the same family when it's recolored, mirrored, shifted or repeated.
+3. The same motif is in the same family when it's recolored, mirrored, shifted or repeated. (The first
+   open question has the one exception.)
 4. The families are the same whatever order the charts came in.
 5. Repeating my chart's tile gives back every stitch of my chart, and no smaller tile does.
 6. A family that's offered for my stitch count goes around it a whole number of times.
@@ -28,3 +29,8 @@
 - A pair of families is suggested once, whatever is decided. Any moderator can change a decision,
   and only the latest is kept.
 - A photo is public, and is kept as it was sent, with any record of where it was taken.
+- A chart's title and notes can't be edited. A title has 1 to 200 characters, and notes up to 10,000.
+- Anyone can join. A name is free again once its member leaves, so a credit also has the member's id.
+- A character is what a person sees as one, so "ä" is one color however it's encoded. Tabs and
+  invisible characters are refused.
+- Charts are listed newest first, a family's charts and near matches oldest first, and families by id.
