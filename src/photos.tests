@@ -1,13 +1,15 @@
-import server/scenarios { anonymous, power_loss, start }
+import server/scenarios { anonymous, day, power_loss, start, wait }
 import ./scenes { admin, picture, photos_path, sign_up, upload, with_server }
 
 with scenarios
 
-test "a chart's photo is shown to anyone, even after a power loss" {
+test "a chart's photo is shown to anyone, even after its member leaves and the power fails" {
   with_server(() => {
     ann = sign_up("ann")
     (path, other_path) = (photos_path(upload(ann, "X.")), photos_path(upload(ann, "X.")))
     id = ann.call_with_bytes("POST", path, picture).text_at("id")
+    expect ann.delete("/me").status() == 204
+    wait(day)
     power_loss()
     start([])
 
