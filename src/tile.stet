@@ -46,7 +46,6 @@ pub fn smallest_tile(chart: Grid) -> Grid {
     repeats_each_way(chart, width, height)
   }
 
-  proof repeats_both_ways(chart, tile_width, tile_height)
   chart.corner(tile_width, tile_height)
 }
 
@@ -88,12 +87,7 @@ fn repeats_down(chart: Grid, height: Side) -> Bool {
   }
 }
 
-// These two lemmas are why the width and the height can be found separately.
-proof fn repeats_both_ways(chart: Grid, width: Side, height: Side) {
-  require repeats_across(chart, width), repeats_down(chart, height)
-  claim repeats_corner(chart, width, height)
-}
-
+// This is why the width and the height can be found separately.
 proof fn repeats_each_way(chart: Grid, width: Side, height: Side) {
   claim if repeats_corner(chart, width, height) {
     repeats_across(chart, width) and repeats_down(chart, height)
