@@ -21,7 +21,8 @@
 4. The families are the same whatever order the charts came in.
 5. Repeating my chart's tile gives back every stitch of my chart, and no smaller tile does.
 6. A family that's offered for my stitch count goes around it a whole number of times.
-7. Only a moderator decides a near match, and no decision moves a chart.
+7. Only a moderator decides a near match, in their own name, and no decision moves a chart. Nobody
+   removes a near match, or points it at other charts or families.
 
 ## Other rules
 - An upload that's sent again under its `idempotency-key` isn't saved twice. It gets 409, and not

@@ -7,7 +7,7 @@ import ./grid { Grid }
 import ./near_search
 import ./overlay { Stitch }
 import ./paging { PageSize, usual_page_size }
-import ./state { Chart, NearMatch, Review, State, Verdict, credit_for, database }
+import ./state { Chart, NearMatch, Review, State, Verdict, credit_for, database, moderator_role }
 import ./views { TileView, TransformationView, tile_view, transformation_view }
 
 pub fn add_routes(edit router: http.Router<Text>) {
@@ -80,6 +80,11 @@ data Decision is Json { verdict: Verdict }
 
 fn decide(caller: Staff<Text>, request: Request, id: Str, decision: Decision) -> Response {
   database.write(request, caller, (state, tx) => {
+    // The caller may have been dismissed while this change waited for its turn.
+    if tx.role < moderator_role {
+      fail error.forbidden("only a moderator decides a near match")
+    }
+
     var near = error.found(state.near_matches.get(id))
     near.review = Review {
       verdict: decision.verdict,

@@ -62,6 +62,21 @@ test "only a moderator sees or decides a near match" {
   })
 }
 
+test "a moderator who is dismissed as they decide either decides or is refused" {
+  with_server(() => {
+    (ann, aino) = (sign_up("ann"), admin())
+    near = suggest(ann)
+    path = "/moderators/{ann.get("/charts").text_at("items.0.credit.member_id")}"
+    expect aino.put(path, "").status() == 204
+    replies = simulate(only: [], () => {
+      tasks.map_index(2, i => if i == 0 { aino.delete(path) } else { near.decide(ann, "variant") })
+    })
+
+    expect replies[0].status() == 204
+    expect replies[1].status() == if variants_of(near.family) == [] { 403 } else { 200 }
+  })
+}
+
 test "of two decisions at once, one stands everywhere" {
   with_server(() => {
     (near, moderator) = (suggest(sign_up("ann")), admin())

@@ -79,10 +79,11 @@ fn analysis_of(chart_id: Str) -> Analysis {
     else panic("a chart is never removed")
 }
 
+// The search only suggests, so what it saves has no review.
 fn save(edit state: State, edit tx: Tx, search: Search, progress: Progress) {
   for near in progress.found {
     if state.may_suggest(near.families.0, near.families.1) {
-      state.near_matches.insert(tx.new_id(), near)
+      state.near_matches.insert(tx.new_id(), NearMatch { ..near, review: none })
     }
   }
 

@@ -109,6 +109,10 @@ pub fn State.uploader_of(self, chart_id: Str) -> Text? {
   @charts.read(chart_id, chart => chart.credit.member_id)
 }
 
+fn State.family_of(self, chart_id: Str) -> Text? {
+  @charts.read(chart_id, chart => chart.analysis.family_id)
+}
+
 pub fn State.may_suggest(self, family: Str, other_family: Str) -> Bool {
   family != other_family
     and @near_matches.count_by(it => it.families, family_pair(family, other_family)) == 0
@@ -155,11 +159,37 @@ pub State is saved_state.Stored {
     )
     tx.guard_rule("a chart's tile turns exactly into its family's", exact_match)
 
-    by_moderator = near_matches.all_changes(before.near_matches, (_, was, now) => {
-      was?.review == now?.review or tx.role >= moderator_role
+    // Removing a near match, or pointing it at other families, would decide it too.
+    suggestions_are_fixed = near_matches.all_changes(before.near_matches, (_, was, now) => {
+      earlier = was else return true
+      now is some(later) and later == NearMatch { ..earlier, review: later.review }
     })
 
-    tx.guard_rule("only a moderator decides a near match", by_moderator)
+    kept_suggestions_are_fixed = tx.keeps_rule(
+      "a near match is never removed, and only its review changes",
+      suggestions_are_fixed,
+    )
+    proved require kept_suggestions_are_fixed
+
+    by_moderator = near_matches.all_changes(before.near_matches, (_, was, now) => {
+      was?.review == now?.review
+        or (tx.role >= moderator_role and now?.review?.moderator.member_id == tx.user_id)
+    })
+
+    kept_by_moderator =
+      tx.keeps_rule("only a moderator decides a near match, in their own name", by_moderator)
+    proved require kept_by_moderator
+
+    true_families = near_matches.all_new_values(
+      before.near_matches,
+      near => (near.families, near.tile_chart_id, near.target_chart_id),
+      ((pair, tile_chart_id, target_chart_id)) => {
+        after.family_of(tile_chart_id) is some(a)
+          and after.family_of(target_chart_id) is some(b)
+          and (pair == (a, b) or pair == (b, a))
+      },
+    )
+    tx.guard_rule("a near match links the families of its two charts", true_families)
 
     own_photos = photos.all_changes(before.photos, ((chart_id, _), _, photo) => {
       after.uploader_of(chart_id) == tx.user_id or (photo is none and tx.role >= moderator_role)

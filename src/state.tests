@@ -18,14 +18,19 @@ fn chart_by(member_id: Str, file_size: Size = 1) -> Chart {
   }
 }
 
-// Returns the rule that `user_id` breaks by this edit, or "". At the start, Ann has the chart "a".
-fn broken_by(user_id: Str, make_edit: fn(edit State)) -> Text {
-  var before = State {}
-  before.add_chart("a", chart_by("ann"), analyzed("X..").1)
-  var after = copy before, tx = saved_state.fake_tx(user_id, Moment.epoch())
+// Returns the rule that `user_id` breaks by this edit, or "".
+fn broken_from(before: State, user_id: Str, role: Int, make_edit: fn(edit State)) -> Text {
+  var after = copy before, tx = saved_state.fake_tx(user_id, Moment.epoch(), role)
   make_edit(edit after)
   saved_state.run_rules(before, after, edit tx)
   if tx.broken_rule is some(rule) { "{rule.text()}" } else { "" }
+}
+
+// At the start, Ann has the chart "a".
+fn broken_by(user_id: Str, make_edit: fn(edit State)) -> Text {
+  var before = State {}
+  before.add_chart("a", chart_by("ann"), analyzed("X..").1)
+  broken_from(before, user_id, 0, make_edit)
 }
 
 test "not even its uploader can change or remove a chart" {
@@ -69,24 +74,84 @@ test "a chart joins a family only by an exact transformation" {
   expect broken_by("ann", state => state.charts.insert("b", chart)).contains("turns exactly")
 }
 
+// Ann has the charts "a", "b" and "c", each in a family of its own.
+fn three_families() -> State {
+  var state = State {}
+  for (id, file) in [("a", "X.."), ("b", "X..."), ("c", "X....")] {
+    (analysis, family_tile) = analyzed(file)
+    state.add_chart(id, Chart { ..chart_by("ann"), analysis }, family_tile)
+  }
+
+  state
+}
+
+fn near_match(tile_chart_id: Str, target_chart_id: Str, review: Review? = none) -> NearMatch {
+  families = [tile_chart_id, target_chart_id].filter_map(id => three_families().family_of(id))
+  transformation = chart_by("ann").analysis.to_family
+  NearMatch {
+    families: family_pair(families[0], families[1]),
+    tile_chart_id,
+    target_chart_id,
+    overlay: Overlay { transformation, width: 3, height: 1, differences: [] },
+    review,
+  }
+}
+
+fn review_by(member_id: Str, verdict: Verdict = :variant) -> Review {
+  Review { verdict, moderator: Credit { member_id, name: member_id }, reviewed_at: Moment.epoch() }
+}
+
+// Returns the rule that Bo breaks by changing a near match from `was` to `now`.
+fn broken_by_near_match(role: Int, was: NearMatch?, now: NearMatch?) -> Text {
+  var before = three_families()
+  if was is some(near) { before.near_matches.insert("n", near) }
+  broken_from(before, "bo", role, state => {
+    if now is some(near) {
+      state.near_matches.put("n", near)
+    } else {
+      state.near_matches.remove("n")
+    }
+  })
+}
+
 test "a member's change can suggest a near match, but can't decide one" {
-  overlay = Overlay {
-    transformation: chart_by("ann").analysis.to_family,
-    width: 3,
-    height: 1,
-    differences: [],
-  }
+  (pending, decided) = (near_match("a", "b"), near_match("a", "b", review_by("bo")))
+  expect broken_by_near_match(0, none, pending) == ""
+  expect broken_by_near_match(0, none, decided).contains("only a moderator")
+  expect broken_by_near_match(0, pending, decided).contains("only a moderator")
+  expect broken_by_near_match(0, decided, pending).contains("only a moderator")
+}
 
-  near = NearMatch { families: ("f", "g"), tile_chart_id: "a", target_chart_id: "b", overlay }
-  review = Review {
-    verdict: :variant,
-    moderator: chart_by("ann").credit,
-    reviewed_at: Moment.epoch(),
-  }
+test "a moderator decides in their own name, and can't erase a decision" {
+  (pending, decided) = (near_match("a", "b"), near_match("a", "b", review_by("cai")))
+  reversed = near_match("a", "b", review_by("bo", :different))
+  expect broken_by_near_match(moderator_role, each(pending, decided), reversed) == ""
+  expect broken_by_near_match(moderator_role, pending, decided).contains("own name")
+  expect broken_by_near_match(moderator_role, decided, pending).contains("own name")
+}
 
-  expect broken_by("ann", state => state.near_matches.insert("n", near)) == ""
-  expect broken_by("ann", state => state.near_matches.insert("n", NearMatch { ..near, review }))
-    .contains("only a moderator")
+test "nobody removes a near match, or changes what it's about" {
+  role = each(0, moderator_role, admin_role)
+  was = near_match("a", "b", each(none, some(review_by("bo"))))
+  overlay = Overlay { ..was.overlay, width: 2 }
+  now = each(
+    none,
+    some(near_match("a", "c", was.review)),
+    some(near_match("b", "a", was.review)),
+    some(NearMatch { ..was, overlay }),
+  )
+  expect broken_by_near_match(role, was, now).contains("only its review changes")
+}
+
+test "a near match names two saved charts, and their families" {
+  near = near_match("a", "b")
+  wrong = each(
+    NearMatch { ..near, tile_chart_id: "c" },
+    NearMatch { ..near, target_chart_id: "a" },
+    NearMatch { ..near, target_chart_id: "missing" },
+  )
+  expect broken_by_near_match(0, none, near_match("b", "a")) == ""
+  expect broken_by_near_match(0, none, wrong).contains("families of its two charts")
 }
 
 test "only a chart's uploader gives it a photo" {
