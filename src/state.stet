@@ -138,6 +138,14 @@ pub State is saved_state.Stored {
     kept_true_credit = tx.keeps_rule("a chart is credited to its uploader", true_credit)
     proved require kept_true_credit
 
+    // The search compares a chart with those before it. One that was filed among the old charts
+    // would never meet those after it.
+    filed_last = charts.all_changes(before.charts, (id, _, _) => {
+      before.charts.all().after(id).limit(1).keys().is_empty()
+    })
+
+    tx.guard_rule("a new chart's id sorts after every earlier one", filed_last)
+
     families_are_fixed = families.all_old_rows(before.families, _ => false)
     kept_families_are_fixed =
       tx.keeps_rule("a family is never changed or removed", families_are_fixed)

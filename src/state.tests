@@ -44,8 +44,13 @@ test "a chart is credited to its uploader" {
   expect broken_by("bo", state => state.charts.insert("b", chart_by("ann"))).contains("credited")
 }
 
+test "a new chart is filed after the earlier ones" {
+  expect broken_by("ann", state => state.charts.insert("0", chart_by("ann")))
+    .contains("sorts after")
+}
+
 fn add_charts(edit state: State, count: Int, file_size: Size) {
-  for i in 0..count { state.charts.insert("{i}", chart_by("ann", file_size)) }
+  for i in 0..count { state.charts.insert("b{i}", chart_by("ann", file_size)) }
 }
 
 test "a member's charts are limited in number and in size" {
