@@ -1,4 +1,6 @@
+import random
 import ./grid
+import ./samples { Sample }
 
 fn rows_of(file: [u8]) -> List<List<Color>> { parse(file).grid.rows }
 
@@ -37,4 +39,26 @@ test "a chart has at most 256 stitches, 256 rows and 64 colors" {
 test "any file is either refused or drawn with the symbols that it has" (file: List<u8>) {
   drawing = parse(file) catch _ { return }
   expect drawing.grid.lines(drawing.symbols).size == drawing.grid.height
+}
+
+// Each symbol as a file may spell it, and then as it's shown.
+const spellings: List<(Text, Text)> = [
+  (" ", " "),
+  ("X", "X"),
+  ("x", "x"),
+  ("ä", "ä"),
+  ("o\u{308}", "ö"),
+  ("■", "■"),
+  ("⬜\u{fe0f}", "⬜\u{fe0f}"),
+]
+
+test "a grid that's written to a file is read back, stitch for stitch" (sample: Sample, seed: u64) {
+  var rng = random.new(seed), symbols = copy spellings
+  rng.shuffle(edit symbols)
+  line_end = rng.choice(["\n", "\r\n"]) else panic("there's a choice")
+  (written, shown) = (symbols.map(symbol => symbol.0), symbols.map(symbol => symbol.1))
+  body = sample.grid().lines(written).join(line_end)
+  drawing = parse(line_end.repeat(rng.below(3)) + body + line_end.repeat(rng.below(3)))
+  expect drawing.grid.lines(drawing.symbols) == sample.grid().lines(shown)
+  expect Set.of(drawing.symbols).size == drawing.symbols.size
 }

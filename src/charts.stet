@@ -9,7 +9,7 @@ import ./chart_text
 import ./grid { max_colors, max_side, standard_symbols }
 import ./near_search
 import ./paging { Listing, Paging, listing }
-import ./state { Chart, FileName, Notes, Original, Title, credit_for, database }
+import ./state { Chart, FileName, Notes, Original, Title, Upload, database }
 import ./views { TileView, TransformationView, tile_view, transformation_view }
 
 const max_file_bytes = 512 << 10
@@ -100,15 +100,12 @@ fn add_chart(caller: SignedIn<Text>, request: Request, form: multipart.Form) -> 
   (sent_title, sent_notes) = (form.fields.get("title") else "", form.fields.get("notes") else "")
   title = error.check_field("title", Title.of(sent_title), "must have 1 to 200 characters")
   notes = error.check_field("notes", Notes.of(sent_notes), "can have at most 10,000 characters")
-  original = original_in(form)
-  (analysis, family_tile) = request.compute(() => {
-    analyze(original.bytes) catch problem { fail refusal(problem) }
-  })
+  Original { file_name, bytes } = original_in(form)
+  file = request.compute(() => analyze(bytes) catch problem { fail refusal(problem) })
 
   database.write(request, caller, (state, tx) => {
-    chart = Chart { title, notes, credit: credit_for(tx), uploaded_at: tx.now, original, analysis }
     id = tx.new_id()
-    state.add_chart(id, chart, family_tile)
+    chart = state.add_chart(tx, id, Upload { title, notes, file_name, file })
     near_search.schedule(edit tx, id)
     Created(chart_view(id, chart)).respond()
   })

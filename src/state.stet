@@ -2,7 +2,7 @@
 import server/attachments
 import server/saved_state { Tx }
 import server/store
-import ./analysis { Analysis }
+import ./analysis { Analysis, AnalyzedFile, is_analysis_of }
 import ./grid { Grid }
 import ./motif
 import ./overlay { Overlay }
@@ -91,18 +91,40 @@ pub NearMatchIndexes is store.Indexes<Text, NearMatch> {
 }
 
 pub type State {
-  pub charts: store.Table<Text, Chart, store.InMemory, ChartIndexes> = store.Table(),
+  pub readonly charts: store.Table<Text, Chart, store.InMemory, ChartIndexes> = store.Table(),
   pub photos: store.Table<(Text, Text), Photo> = store.Table(),  // by chart and id
-  pub families: store.Table<Text, Family> = store.Table(),
+  pub readonly families: store.Table<Text, Family> = store.Table(),
   pub near_matches: store.Table<Text, NearMatch, store.InMemory, NearMatchIndexes> = store.Table(),
 }
 
 pub State is store.Tables
 
-pub fn State.add_chart(edit self, id: Str, take chart: Chart, family_tile: Grid) {
+pub data Upload { title: Title, notes: Notes, file_name: FileName, file: AnalyzedFile }
+
+// Other modules have no other way to save a chart. The claims are here and not among the rules
+// below, since reading the file again would hold up every other change.
+pub fn State.add_chart(edit self, tx: Tx, id: Str, upload: Upload) -> Chart {
+  claim @charts.row(id) is some(saved) and identical(saved, result)
+  claim result.original.bytes == upload.file.bytes
+  claim is_analysis_of(result.analysis, result.original.bytes)
+
+  Upload { title, notes, file_name, file } = upload
+  chart = Chart {
+    title,
+    notes,
+    credit: credit_for(tx),
+    uploaded_at: tx.now,
+    original: Original { file_name, bytes: file.bytes },
+    analysis: file.analysis,
+  }
+
   family_id = chart.analysis.family_id
-  if not @families.has(family_id) { @families.insert(family_id, Family { tile: family_tile }) }
+  if not @families.has(family_id) {
+    @families.insert(family_id, Family { tile: file.family_tile })
+  }
+
   @charts.insert(id, chart)
+  chart
 }
 
 pub fn State.uploader_of(self, chart_id: Str) -> Text? {

@@ -3,7 +3,7 @@
 import ./analysis { analyze }
 import ./samples { grid_of }
 
-fn analyzed(file: Str) -> (Analysis, Grid) {
+fn analyzed(file: Str) -> AnalyzedFile {
   analyze(file) catch _ { panic("the file is valid") }
 }
 
@@ -14,8 +14,14 @@ fn chart_by(member_id: Str, file_size: Size = 1) -> Chart {
     credit: Credit { member_id, name: member_id },
     uploaded_at: Moment.epoch(),
     original: Original { file_name: "star.txt", bytes: List.filled(file_size, u8('X')) },
-    analysis: analyzed("X..").0,
+    analysis: analyzed("X..").analysis,
   }
+}
+
+fn add_anns_chart(edit state: State, id: Str, file: Str) {
+  found = analyzed(file)
+  state.families.insert(found.analysis.family_id, Family { tile: found.family_tile })
+  state.charts.insert(id, Chart { ..chart_by("ann"), analysis: found.analysis })
 }
 
 // Returns the rule that `user_id` breaks by this edit, or "".
@@ -29,7 +35,7 @@ fn broken_from(before: State, user_id: Str, role: Int, make_edit: fn(edit State)
 // At the start, Ann has the chart "a".
 fn broken_by(user_id: Str, make_edit: fn(edit State)) -> Text {
   var before = State {}
-  before.add_chart("a", chart_by("ann"), analyzed("X..").1)
+  add_anns_chart(edit before, "a", "X..")
   broken_from(before, user_id, 0, make_edit)
 }
 
@@ -83,8 +89,7 @@ test "a chart joins a family only by an exact transformation" {
 fn three_families() -> State {
   var state = State {}
   for (id, file) in [("a", "X.."), ("b", "X..."), ("c", "X....")] {
-    (analysis, family_tile) = analyzed(file)
-    state.add_chart(id, Chart { ..chart_by("ann"), analysis }, family_tile)
+    add_anns_chart(edit state, id, file)
   }
 
   state
