@@ -45,14 +45,55 @@ data Search is http.Query {
   limit: PageSize = usual_page_size,
 }
 
+// Whether `view` shows this family, and says how many times it goes around.
+spec fn is_offer(view: FamilyView, family: Family, stitches: StitchCount?) -> Bool {
+  view.tile.width == family.tile.width
+    and view.tile.height == family.tile.height
+    and match stitches {
+      some(count) => view.repeats is some(repeats) and repeats * family.tile.width == count
+      none => view.repeats is none
+    }
+}
+
+fn offer(state: State, id: Str, family: Family, stitches: StitchCount?) -> FamilyView? {
+  claim if result is some(view) { view.id == id and is_offer(view, family, stitches) }
+
+  // A family is left out only if it doesn't fit.
+  claim if result is none {
+    stitches is some(count) and every repeats in 1..=count { repeats * family.tile.width != count }
+  }
+
+  wanted = stitches else return family_view(state, id, family)
+  repeats = try repeats_around(family.tile.width, wanted)
+  FamilyView { ..family_view(state, id, family), repeats }
+}
+
+// A proof can't see which of the store's rows go on which page, so it's only tested that each offer
+// is on just one.
+fn families_page(state: State, search: Search) -> Listing<FamilyView> {
+  claim every view in result.items {
+    state.families.row(view.id) is some(family) and is_offer(view, family, search.stitches)
+  }
+
+  page = state.families.all()
+    .page(search.from, search.limit, (id, family) => { offer(state, id, family, search.stitches) })
+
+  prove every view in page.items {
+    any id: Text {
+      state.families.row(id) is some(family)
+        and identical(offer(state, id, family, search.stitches), some(view))
+    }
+  }
+
+  prove every view in page.items {
+    state.families.row(view.id) is some(family) and is_offer(view, family, search.stitches)
+  }
+
+  listing(page)
+}
+
 fn list_families(_: Anyone, request: Request, search: Search) -> Listing<FamilyView> {
-  database.read(request, state => {
-    listing(state.families.all().page(search.from, search.limit, (id, family) => {
-      stitches = search.stitches else return some(family_view(state, id, family))
-      repeats = try repeats_around(family.tile.width, stitches)
-      FamilyView { ..family_view(state, id, family), repeats }
-    }))
-  })
+  database.read(request, state => families_page(state, search))
 }
 
 fn show_family(_: Anyone, request: Request, id: Str) -> FamilyView {

@@ -1,5 +1,5 @@
 import tasks
-import server/scenarios { anonymous }
+import server/scenarios { TestClient, anonymous }
 import ./scenes { sign_up, upload, with_server }
 
 with scenarios
@@ -25,6 +25,54 @@ test "a visitor finds the families that fit their stitch count" {
     next = anonymous().get("/families?stitches=60&limit=3").text_at("next")
     rest = widths_at("/families?stitches=60&from={next}")
     expect (widths_at("/families?stitches=60&limit=3") + rest).sorted() == [2, 3, 4, 5]
+  })
+}
+
+type Width = Int where 1 <= it <= 12
+type Widths = List<Width> where it.size <= 12
+type SmallCount = Int where 1 <= it <= 24
+type SmallPage = Int where 1 <= it <= 4
+
+// Uploads a motif of this width, which no other `number` gives, and returns its family.
+fn add_family(member: TestClient, width: Width, number: Int) -> Text {
+  plain_row = "\n" + ".".repeat(width)
+  file = "X" + "O".repeat(width - 1) + plain_row.repeat(number + 1)
+  upload(member, file).text_at("family_id")
+}
+
+test "the pages have every family that fits, once, and no other" (
+  widths: Widths,
+  stitches: SmallCount,
+  limit: SmallPage,
+) {
+  with_server(() => {
+    ann = sign_up("ann")
+    var fitting = Map<Text, Int>()
+    for number, width in widths {
+      id = add_family(ann, width, number)
+      for repeats in 1..=stitches {
+        if repeats * width == stitches { fitting[id] = repeats }
+      }
+    }
+
+    var listed = List<(Text, Int)>(), added = Set<Text>(), from = ""
+    loop {
+      page = anonymous().get("/families?stitches={stitches}&limit={limit}&from={from}")
+      for i in 0..page.int_at("items.size") {
+        listed.push((page.text_at("items.{i}.id"), page.int_at("items.{i}.repeats")))
+      }
+
+      if page.json_at("next") == "null" { break }
+      expect page.int_at("items.size") == limit
+      from = page.text_at("next")
+
+      // A family that's added meanwhile may be listed, but mustn't displace another.
+      added.add(add_family(ann, 1, widths.size + added.size))
+    }
+
+    expect listed.filter(((id, _)) => not added.has(id))
+      == fitting.map((id, repeats) => (id, repeats)).sorted()
+    expect Set.of(listed).size == listed.size
   })
 }
 
