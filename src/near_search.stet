@@ -7,7 +7,7 @@ import server/http
 import server/jobs
 import server/saved_state { Tx }
 import ./analysis { Analysis }
-import ./overlay { Overlay }
+import ./overlay { Overlay, is_near_match }
 import ./state { NearMatch, State, database, family_pair }
 
 // A job stops at either of these and leaves the rest to a new one, so that members take turns.
@@ -93,8 +93,20 @@ fn save(edit state: State, edit tx: Tx, search: Search, progress: Progress) {
   }
 }
 
+spec fn lies_over(chart: Analysis, overlay: Overlay, other: Analysis) -> Bool {
+  is_near_match(overlay, chart.tile, other.tile)
+    or is_near_match(overlay, chart.tile, other.drawing.grid)
+}
+
 // It tries both ways round, so it doesn't matter which chart came first.
 fn compare(a_id: Str, a: Analysis, b_id: Str, b: Analysis) -> NearMatch? {
+  claim if result is some(near) {
+    (near.tile_chart_id == a_id and near.target_chart_id == b_id and lies_over(a, near.overlay, b))
+      or (near.tile_chart_id == b_id
+        and near.target_chart_id == a_id
+        and lies_over(b, near.overlay, a))
+  }
+
   families = family_pair(a.family_id, b.family_id)
   if lay_tile(b, over: a) is some(overlay) {
     return NearMatch { families, tile_chart_id: b_id, target_chart_id: a_id, overlay }

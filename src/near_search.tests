@@ -21,6 +21,23 @@ test "a copy with one wrong stitch stays apart, and is shown to the moderators o
   })
 }
 
+test "a near match states its transformation in each chart's own symbols" {
+  with_server(() => {
+    ann = sign_up("ann")
+    _ = upload(ann, "XX.o....\nX..o.o..\n.XXX.o..\noo...XX.")
+
+    // This is mirrored, shifted, recolored and repeated, with one wrong stitch.
+    _ = upload(ann, "-#-#--b--#-#--b-\n-#-bbb---#-bbb--\nbb---##-bb--###-\n---#-bb----#-bb-")
+    queue = settled_queue()
+    expect queue.int_at("items.size") == 1
+    expect queue.json_at("items.0.transformation")
+      == `{"mirror_left_right":true,"mirror_top_bottom":false,`
+        + `"shift_left":1,"shift_up":1,"colors":{".":"-","X":"b","o":"#"}}`
+    expect queue.json_at("items.0.differences") == `[{"x":12,"y":2}]`
+    expect queue.text_at("items.0.to.tile.rows.2") == "bb---##-bb--###-"
+  })
+}
+
 test "a tile that looks like a cut-off repeat is shown to the moderators" {
   with_server(() => {
     ann = sign_up("ann")

@@ -68,3 +68,36 @@ test "it finds what trying every placement finds" (placement: Placement, seed: u
   expected = if fewest <= allowed_differences(target) { some(fewest) } else { none }
   expect find(tile, target)?.differences.size == expected
 }
+
+// A random tile this large has no symmetry, so the planted mistakes are the only answer.
+test "in many colors, the differences are the mistakes that were made" (
+  placement: Placement,
+  seed: u64,
+) {
+  var rng = random.new(seed), swaps = List.filled_by(max_colors, color => Color(color))
+  rng.shuffle(edit swaps)
+  colors = 3 + rng.below(3)
+  tile = random_grid(10 + rng.below(5), 10 + rng.below(5), colors, seed)
+  chart = placement.lay(tile, tile.width + rng.below(8), tile.height + rng.below(8))
+
+  // A mistake may be in a color that the tile doesn't have.
+  var places = List.filled_by(chart.width * chart.height, at => at)
+  rng.shuffle(edit places)
+  mistakes = places[..rng.below(19)].sorted().map(at => (at % chart.width, at / chart.width))
+  target = Grid.filled_by(chart.width, chart.height, (x, y) => {
+    slip = if mistakes.has((x, y)) { 1 + rng.below(colors) } else { 0 }
+    swaps[(chart.rows[y][x] + slip) % (colors + 1)]
+  })
+
+  stitches = target.rows.flatten()
+  is_near = mistakes.size <= 16
+    and 16 * mistakes.size <= stitches.size
+    and swaps.all(background => 4 * mistakes.size <= stitches.count(color => color != background))
+  expect differences(tile, target) == if is_near { some(mistakes) } else { none }
+}
+
+test "at most one in 4 of the stitches that aren't background may differ" {
+  (pattern, is_near) = each((8, true), (7, false))
+  target = Grid.filled_by(16, 16, (x, y) => if y == 3 and x < pattern { 1 } else { 0 })
+  expect (find(flipped(target, [(5, 9), (12, 12)]), target) is not none) == is_near
+}
