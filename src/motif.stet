@@ -6,9 +6,8 @@
 import codec
 import sha256
 import ./grid { Color, Grid, max_colors }
-import ./transformation {
-  Mirror, Placement, Recoloring, Shift, Transformation, is_one_to_one, turns_into,
-}
+import ./rotation { least_rotation }
+import ./transformation { Mirror, Placement, Recoloring, Transformation, is_one_to_one, turns_into }
 
 pub data Motif { standard_tile: Grid, transformation: Transformation }
 
@@ -69,7 +68,7 @@ fn standard_placement(tile: Grid) -> Placement {
     var stitches = mirrored.rows.flatten()
     for left in 0..tile.width {
       var shifted_gaps = gaps(stitches)
-      up = least_rotation(shifted_gaps.chunks(tile.width).list())
+      up = least_rotation(shifted_gaps, tile.width, tile.height)
       shifted_gaps.rotate_left(up * tile.width)
       if shifted_gaps < best_gaps {
         best = Placement { mirror, left, up }
@@ -96,27 +95,4 @@ fn gaps(stitches: [Color]) -> List<u32> {
   }
 
   distances
-}
-
-// Returns the row to begin with, so that the rows sort first. Two starts are compared until they
-// differ, which rules out the loser and every start within the part of it that matched.
-fn least_rotation(rows: [[u32]]) -> Shift {
-  var first = 0, second = 1, matched = 0
-  while second < rows.size and matched < rows.size {
-    (a, b) = (rows[(first + matched) % rows.size], rows[(second + matched) % rows.size])
-    if a == b {
-      matched += 1
-      continue
-    }
-
-    if a < b {
-      second += matched + 1
-    } else {
-      (first, second) = (max(first + matched + 1, second), max(first + matched + 1, second) + 1)
-    }
-
-    matched = 0
-  }
-
-  first
 }

@@ -89,11 +89,3 @@ test "a large or sparse tile has one standard form" {
   other = disguised(tile, Placement { mirror: each(Mirror.all), left: 7, up: 19 }, 2)
   expect identify(other).standard_tile == identify(tile).standard_tile
 }
-
-test "the least rotation is the least" (bits: List<Bool>) {
-  rows: List<List<u32>> = bits.first_items(40).map(bit => [if bit { 1 } else { 0 }])
-  best = least_rotation(rows.map(row => row[..]))
-  for start in 0..rows.size {
-    expect rows[best..] + rows[..best] <= rows[start..] + rows[..start]
-  }
-}
