@@ -5,7 +5,8 @@
 // hashed, would split every family in two.
 import codec
 import sha256
-import ./grid { Color, Grid, max_colors }
+import ./gaps { gaps }
+import ./grid { Color, Grid }
 import ./rotation { least_rotation }
 import ./transformation { Mirror, Placement, Recoloring, Transformation, is_one_to_one, turns_into }
 
@@ -80,19 +81,4 @@ fn standard_placement(tile: Grid) -> Placement {
   }
 
   best
-}
-
-// For each stitch, how far back the last one of its color is, going around from the first stitch to
-// the last. Two lists have the same gaps exactly when one is a recoloring of the other.
-fn gaps(stitches: [Color]) -> List<u32> {
-  var last_seen = [0; max_colors]
-  for at, color in stitches { last_seen[color] = at - stitches.size }
-
-  var distances = List.filled(stitches.size, u32(0))
-  for at, color in stitches {
-    distances[at] = u32(at - last_seen[color])
-    last_seen[color] = at
-  }
-
-  distances
 }

@@ -1,4 +1,5 @@
 import random
+import ./grid { max_colors }
 import ./samples { Sample, SampleSide, grid_of, random_grid, repeated, shown }
 import ./tile { smallest_tile }
 
