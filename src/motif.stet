@@ -3,17 +3,59 @@
 //
 // Family ids are saved and linked to. A change to which tile is the standard one, or to how it's
 // hashed, would split every family in two.
+part proofs/motif
+
 import codec
 import sha256
-import ./gaps { gaps }
-import ./grid { Color, Grid }
-import ./rotation { least_rotation }
-import ./transformation { Mirror, Placement, Recoloring, Transformation, is_one_to_one, turns_into }
+import ./gaps { gaps, gaps_of, gaps_rotate_with_stitches }
+import ./grid { Color, Grid, Side }
+import ./rotation { least_rotation, rotated }
+import ./transformation {
+  Mirror, Placement, Recoloring, Transformation, color_at, is_one_to_one, turns_into,
+}
 
 pub data Motif { standard_tile: Grid, transformation: Transformation }
 
+// The placed tile's stitches, in reading order.
+spec fn stitches_of(tile: Grid, placement: Placement) -> [Color] {
+  opaque
+
+  claim result.size == tile.width * tile.height
+  claim every at in 0..result.size {
+    result[at] == color_at(tile, placement, at % tile.width, at / tile.width)
+  }
+
+  range_list(0, tile.width * tile.height)
+    .map(at => color_at(tile, placement, at % tile.width, at / tile.width))
+}
+
+spec fn sort_key(tile: Grid, placement: Placement) -> [Int] {
+  gaps_of(stitches_of(tile, placement))
+}
+
+spec fn sorts_first(tile: Grid, placement: Placement) -> Bool {
+  every other: Placement { sort_key(tile, placement) <= sort_key(tile, other) }
+}
+
+// Whether each color first appears after all the lower ones.
+spec fn is_numbered_in_order(stitches: [Color]) -> Bool {
+  every at, color in stitches {
+    every lower in 0..color {
+      any earlier in 0..at { stitches[earlier] == lower }
+    }
+  }
+}
+
+// Saved family ids depend on this definition, so it must never change.
+pub spec fn is_standard_form(tile: Grid, motif: Motif) -> Bool {
+  turns_into(tile, motif.transformation, motif.standard_tile)
+    and sorts_first(tile, motif.transformation.placement)
+    and is_numbered_in_order(stitches_of(motif.standard_tile, Placement {}))
+}
+
 pub fn identify(tile: Grid) -> Motif uses nothing {
   claim turns_into(tile, result.transformation, result.standard_tile)
+  claim is_standard_form(tile, result)
 
   placement = standard_placement(tile)
   (standard_tile, colors) = renumber_colors(placement.lay(tile, tile.width, tile.height))
@@ -34,17 +76,45 @@ fn renumber_colors(tile: Grid) -> (Grid, List<Recoloring>) {
     }
   }
 
-  colors = numbering(tile)
+  claim is_numbered_in_order(stitches_of(result.0, Placement {}))
+
+  colors = numbering(flattened(tile))
   renumbered = Grid.filled_by(tile.width, tile.height, (x, y) => new_color(colors, tile.rows[y][x]))
+  prove every at in 0..tile.width * tile.height {
+    colors.has(Recoloring {
+      from: stitches_of(tile, Placement {})[at],
+      to: stitches_of(renumbered, Placement {})[at],
+    })
+  }
+
+  proof renumbered_in_order(
+    stitches_of(tile, Placement {}),
+    colors,
+    stitches_of(renumbered, Placement {}),
+  )
   (renumbered, colors)
 }
 
-fn numbering(tile: Grid) -> List<Recoloring> {
-  claim is_one_to_one(result)
+fn flattened(tile: Grid) -> List<Color> {
+  claim result == stitches_of(tile, Placement {})
+
+  proof flattened_rows(tile.rows, tile.width)
+  tile.rows.flatten()
+}
+
+fn numbering(stitches: [Color]) -> List<Recoloring> {
+  claim is_one_to_one(result) and follows_appearance(result, stitches, stitches.size)
 
   var colors = List<Recoloring>()
-  for from in tile.rows.flatten() {
-    invariant is_one_to_one(colors) and every known in colors { known.to < colors.size }
+  for at, from in stitches {
+    invariant is_one_to_one(colors) and follows_appearance(colors, stitches, at)
+    invariant every known in colors {
+      any earlier in 0..at { stitches[earlier] == known.from }
+    }
+
+    invariant every earlier in 0..at {
+      any known in colors { known.from == stitches[earlier] }
+    }
 
     if not colors.any(known => known.from == from) {
       colors.push(Recoloring { from, to: Color(colors.size) })
@@ -63,22 +133,53 @@ fn new_color(colors: [Recoloring], from: Color) -> Color {
 // Returns the placement whose `gaps` sort first. Shifting a tile up only rotates its gaps, so the
 // best such shift is found in one pass, and the largest tile takes 1,024 passes and not 262,144.
 fn standard_placement(tile: Grid) -> Placement {
-  var best = Placement {}, best_gaps = gaps(tile.rows.flatten())
-  for mirror in Mirror.all {
+  claim sorts_first(tile, result)
+
+  var best = Placement {}, best_gaps = gaps(flattened(tile))
+  for done, mirror in Mirror.all {
+    invariant best_gaps == sort_key(tile, best)
+    invariant every tried: Placement {
+      if Int(tried.mirror) < done { best_gaps <= sort_key(tile, tried) }
+    }
+
     mirrored = Placement { mirror }.lay(tile, tile.width, tile.height)
-    var stitches = mirrored.rows.flatten()
+    var stitches = flattened(mirrored)
+    prove stitches == stitches_of(tile, Placement { mirror })
     for left in 0..tile.width {
+      invariant left == tile.width or stitches == stitches_of(tile, Placement { mirror, left })
+      invariant best_gaps == sort_key(tile, best)
+      invariant every tried: Placement {
+        if Int(tried.mirror) < done or (tried.mirror == mirror and tried.left % tile.width < left) {
+          best_gaps <= sort_key(tile, tried)
+        }
+      }
+
       var shifted_gaps = gaps(stitches)
       up = least_rotation(shifted_gaps, tile.width, tile.height)
+      proof best_of_shifts_up(tile, Placement { mirror, left, up }, shifted_gaps)
       shifted_gaps.rotate_left(up * tile.width)
       if shifted_gaps < best_gaps {
         best = Placement { mirror, left, up }
         best_gaps = shifted_gaps
       }
 
-      for y in 0..tile.height { stitches.chunk(y, tile.width).rotate_left(1) }
+      shift_left(edit stitches, tile.width, tile.height)
+      proof if left + 1 < tile.width { shift_left_once(tile, mirror, left, stitches) }
     }
   }
 
   best
+}
+
+fn shift_left(edit stitches: List<Color>, width: Side, height: Side) {
+  require stitches.size == width * height
+  claim is_shifted_left(old stitches, stitches, width, height)
+
+  for y in 0..height {
+    invariant stitches.size == width * height
+      and stitches[y * width..] == (old stitches)[y * width..]
+    invariant is_shifted_left(old stitches, stitches, width, y)
+
+    stitches.chunk(y, width).rotate_left(1)
+  }
 }
