@@ -7,8 +7,9 @@ part proofs/motif
 
 import codec
 import sha256
-import ./gaps { gaps, gaps_of, gaps_rotate_with_stitches }
+import ./gaps { are_alike, gaps, gaps_ignore_just_colors, gaps_of, gaps_rotate_with_stitches }
 import ./grid { Color, Grid, Side }
+import ./pattern { Move, Point, move_for, placement_for, same_pattern }
 import ./rotation { least_rotation, rotated }
 import ./transformation {
   Mirror, Placement, Recoloring, Transformation, color_at, is_one_to_one, turns_into,
@@ -56,10 +57,21 @@ pub spec fn is_standard_form(tile: Grid, motif: Motif) -> Bool {
 pub fn identify(tile: Grid) -> Motif uses nothing {
   claim turns_into(tile, result.transformation, result.standard_tile)
   claim is_standard_form(tile, result)
+  claim never panics
+  claim terminates
 
   placement = standard_placement(tile)
   (standard_tile, colors) = renumber_colors(placement.lay(tile, tile.width, tile.height))
   Motif { standard_tile, transformation: Transformation { placement, colors } }
+}
+
+// Recoloring, mirroring or shifting a tile doesn't change its standard tile.
+pub proof fn transformed_tile_has_same_standard(tile: Grid, how: Transformation, other: Grid) {
+  require turns_into(tile, how, other)
+  claim identify(tile).standard_tile == identify(other).standard_tile
+
+  pattern.transformation_keeps_pattern(tile, how, other)
+  one_standard_tile(tile, identify(tile), move_for(how.placement), other, identify(other))
 }
 
 pub fn family_id(standard_tile: Grid) -> Text uses nothing {
@@ -79,19 +91,9 @@ fn renumber_colors(tile: Grid) -> (Grid, List<Recoloring>) {
   claim is_numbered_in_order(stitches_of(result.0, Placement {}))
 
   colors = numbering(flattened(tile))
+  proof every_stitch_is_listed(tile)
   renumbered = Grid.filled_by(tile.width, tile.height, (x, y) => new_color(colors, tile.rows[y][x]))
-  prove every at in 0..tile.width * tile.height {
-    colors.has(Recoloring {
-      from: stitches_of(tile, Placement {})[at],
-      to: stitches_of(renumbered, Placement {})[at],
-    })
-  }
-
-  proof renumbered_in_order(
-    stitches_of(tile, Placement {}),
-    colors,
-    stitches_of(renumbered, Placement {}),
-  )
+  proof renumbered_in_order(tile, colors, renumbered)
   (renumbered, colors)
 }
 
@@ -104,6 +106,9 @@ fn flattened(tile: Grid) -> List<Color> {
 
 fn numbering(stitches: [Color]) -> List<Recoloring> {
   claim is_one_to_one(result) and follows_appearance(result, stitches, stitches.size)
+  claim every from in stitches {
+    any known in result { known.from == from }
+  }
 
   var colors = List<Recoloring>()
   for at, from in stitches {
@@ -117,6 +122,12 @@ fn numbering(stitches: [Color]) -> List<Recoloring> {
     }
 
     if not colors.any(known => known.from == from) {
+      proof pigeonhole_in_range(
+        colors.map(known => known.from) + [from],
+        color => color,
+        0,
+        grid.max_colors,
+      )
       colors.push(Recoloring { from, to: Color(colors.size) })
     }
   }

@@ -22,6 +22,7 @@ pub fn least_rotation(items: [u32], width: Side, height: Side) -> Shift {
   while second < height and matched < height {
     invariant 0 <= first < second and 0 <= matched <= height and (best == first or best >= second)
     invariant if second < height { agree(items, width, height, first, second, matched) }
+    decreases (2 * height - min(second, 2 * height), height - matched)
 
     a = items.chunk((first + matched) % height, width)
     b = items.chunk((second + matched) % height, width)
