@@ -19,10 +19,14 @@
 3. The same motif is in the same family when it's recolored, mirrored, shifted or repeated. (The first
    open question has the one exception.)
 4. The families are the same whatever order the charts came in.
-5. Repeating my chart's tile gives back every stitch of my chart, and no smaller tile does.
-6. A family that's offered for my stitch count goes around it a whole number of times.
+5. Repeating my chart's tile gives back every stitch of my file, and no smaller tile does.
+6. The list for my stitch count has every family that goes around it a whole number of times, once,
+   and no other.
 7. Only a moderator decides a near match, in their own name, and no decision moves a chart. Nobody
    removes a near match, or points it at other charts or families.
+8. A near match's differences are exactly the stitches that its transformation gets wrong, and are
+   within the limits in README.md.
+9. Every two charts are compared, unless they share a family or their families were suggested already.
 
 ## Other rules
 - An upload that's sent again under its `idempotency-key` isn't saved twice. It gets 409, and not

@@ -2,7 +2,9 @@
 import ./chart_text { Drawing }
 import ./grid { Grid }
 import ./motif
-import ./tile { smallest_tile }
+import ./pattern { move_for, unmoved }
+import ./repeats { is_drawn_from }
+import ./tile { is_smallest_tile, smallest_tile }
 import ./transformation { Transformation, turns_into }
 
 // `to_family` turns `tile` into the family's tile.
@@ -13,7 +15,12 @@ pub spec fn is_analysis_of(analysis: Analysis, file: [u8]) -> Bool {
   opaque
   chart_text.parse(file) returns drawing
     and analysis.drawing == drawing
-    and analysis.tile == smallest_tile(drawing.grid)
+    and follows_from_grid(analysis)
+}
+
+spec fn follows_from_grid(analysis: Analysis) -> Bool {
+  is_smallest_tile(analysis.drawing.grid, analysis.tile)
+    and motif.identify(analysis.tile) returns _
     and analysis.to_family == motif.identify(analysis.tile).transformation
     and analysis.family_id == motif.family_id(motif.identify(analysis.tile).standard_tile)
 }
@@ -40,4 +47,35 @@ pub fn analyze(file: [u8]) -> AnalyzedFile uses nothing {
   family_id = motif.family_id(standard_tile)
   analysis = Analysis { drawing, tile, family_id, to_family: transformation }
   AnalyzedFile { bytes: file, analysis, family_tile: standard_tile }
+}
+
+// The library's main promise. If one chart's repeat can be recolored, mirrored and shifted into
+// another's, they're in the same family, however many repeats each of them shows.
+pub proof fn copies_share_a_family(
+  a: Analysis,
+  a_repeat: Grid,
+  how: Transformation,
+  b: Analysis,
+  b_repeat: Grid,
+) {
+  require follows_from_grid(a), is_drawn_from(a.drawing.grid, a.tile, a_repeat)
+  require follows_from_grid(b), is_drawn_from(b.drawing.grid, b.tile, b_repeat)
+  require turns_into(a_repeat, how, b_repeat)
+  claim a.family_id == b.family_id
+
+  // The two tiles give the same endless pattern.
+  repeats.tile_keeps_pattern(a.drawing.grid, a.tile, a_repeat)
+  repeats.tile_keeps_pattern(b.drawing.grid, b.tile, b_repeat)
+  pattern.transformation_keeps_pattern(a_repeat, how, b_repeat)
+  pattern.same_pattern_both_ways(a_repeat, unmoved(), a.tile)
+  pattern.same_pattern_carries_on(a_repeat, move_for(how.placement), b_repeat, unmoved(), b.tile)
+  move = move_for(how.placement).after(unmoved())
+  pattern.same_pattern_carries_on(a.tile, unmoved(), a_repeat, move, b.tile)
+  prove unmoved().after(move) == move
+
+  // So they're the same size, and then they have one standard tile.
+  pattern.same_pattern_both_ways(a.tile, move, b.tile)
+  repeats.tile_is_no_larger(a.tile, move, b.tile, b.drawing.grid)
+  repeats.tile_is_no_larger(b.tile, move.undone(), a.tile, a.drawing.grid)
+  motif.one_standard_tile(a.tile, motif.identify(a.tile), move, b.tile, motif.identify(b.tile))
 }

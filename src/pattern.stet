@@ -18,6 +18,8 @@ pub spec fn stitch_at(tile: Grid, at: Point) -> Color {
 // A mirror, and then a shift of any length.
 pub spec data Move { flips_x: Bool, flips_y: Bool, x: Int, y: Int }
 
+pub spec fn unmoved() -> Move { Move { flips_x: false, flips_y: false, x: 0, y: 0 } }
+
 pub spec fn Move.of(self, at: Point) -> Point {
   Point {
     x: if @flips_x { @x - at.x } else { @x + at.x },

@@ -8,32 +8,35 @@ spec fn counts_as_repeat(size: Int, chart_size: Int) -> Bool {
 }
 
 // Whether the whole chart is its top left corner of this size, over and over.
-spec fn repeats_corner(chart: Grid, width: Int, height: Int) -> Bool {
+pub spec fn repeats_corner(chart: Grid, width: Int, height: Int) -> Bool {
   every y in 0..chart.height {
     every x in 0..chart.width { chart.rows[y][x] == chart.rows[y % height][x % width] }
   }
 }
 
-pub fn smallest_tile(chart: Grid) -> Grid {
-  claim counts_as_repeat(result.width, chart.width)
-    and counts_as_repeat(result.height, chart.height)
-
-  // Repeating the tile gives back every stitch.
-  claim every y in 0..chart.height {
-    every x in 0..chart.width {
-      chart.rows[y][x] == result.rows[y % result.height][x % result.width]
-    }
-  }
-
-  // No other tile is narrower or shorter.
-  claim every width in 1..=chart.width {
-    every height in 1..=chart.height {
-      if repeats_corner(chart, width, height) {
-        (result.width <= width or not counts_as_repeat(width, chart.width))
-          and (result.height <= height or not counts_as_repeat(height, chart.height))
+// Repeating the tile gives back every stitch, and no other tile is narrower or shorter.
+pub spec fn is_smallest_tile(chart: Grid, tile: Grid) -> Bool {
+  counts_as_repeat(tile.width, chart.width)
+    and counts_as_repeat(tile.height, chart.height)
+    and (every y in 0..chart.height {
+      every x in 0..chart.width {
+        chart.rows[y][x] == tile.rows[y % tile.height][x % tile.width]
+      }
+    })
+    and every width in 1..=chart.width {
+      every height in 1..=chart.height {
+        if repeats_corner(chart, width, height) {
+          (tile.width <= width or not counts_as_repeat(width, chart.width))
+            and (tile.height <= height or not counts_as_repeat(height, chart.height))
+        }
       }
     }
-  }
+}
+
+pub fn smallest_tile(chart: Grid) -> Grid {
+  claim is_smallest_tile(chart, result)
+  claim never panics
+  claim terminates
 
   (tile_width, tile_height) = (repeat_width(chart), repeat_height(chart))
   prove every width in 1..=chart.width {

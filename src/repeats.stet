@@ -1,0 +1,221 @@
+// Proves that a chart's smallest tile doesn't depend on how many repeats the chart shows.
+import ./grid { Grid, Side }
+import ./pattern { Move, Point, same_pattern, stitch_at, wrap }
+import ./tile { is_smallest_tile, repeats_corner }
+
+// A chart has to show two whole repeats in each direction, or else exactly one. One alone mustn't
+// look like a shorter repeat that's cut off, as `X..X..X` does (NOTES.md's first open question).
+spec fn shows_enough(chart_size: Side, repeat_size: Side, tile_size: Side) -> Bool {
+  chart_size >= 2 * repeat_size or (chart_size == repeat_size and chart_size % tile_size == 0)
+}
+
+// Whether the chart is `repeat`, over and over. `tile` is the chart's smallest tile.
+pub spec fn is_drawn_from(chart: Grid, tile: Grid, repeat: Grid) -> Bool {
+  shows_enough(chart.width, repeat.width, tile.width)
+    and shows_enough(chart.height, repeat.height, tile.height)
+    and every y in 0..chart.height {
+      every x in 0..chart.width {
+        chart.rows[y][x] == repeat.rows[y % repeat.height][x % repeat.width]
+      }
+    }
+}
+
+// Whether the pattern is the same when it's shifted by (x, y).
+spec fn has_period(tile: Grid, x: Int, y: Int) -> Bool {
+  opaque
+  every at: Point {
+    stitch_at(tile, Point { x: at.x + x, y: at.y + y }) == stitch_at(tile, at)
+  }
+}
+
+proof fn size_is_a_period(tile: Grid) {
+  claim has_period(tile, tile.width, 0) and has_period(tile, 0, tile.height)
+
+  unfold has_period(tile, tile.width, 0)
+  unfold has_period(tile, 0, tile.height)
+}
+
+proof fn step_by_period(tile: Grid, x: Int, y: Int, at: Point) {
+  require has_period(tile, x, y)
+  claim stitch_at(tile, Point { x: at.x + x, y: at.y + y }) == stitch_at(tile, at)
+
+  unfold has_period(tile, x, y)
+}
+
+proof fn steps_by_period(tile: Grid, x: Int, y: Int, at: Point, times: Int) {
+  require has_period(tile, x, y)
+  decreases if times < 0 { -times } else { times }
+  claim stitch_at(tile, Point { x: at.x + times * x, y: at.y + times * y }) == stitch_at(tile, at)
+
+  if times > 0 {
+    steps_by_period(tile, x, y, at, times - 1)
+    step_by_period(tile, x, y, Point { x: at.x + (times - 1) * x, y: at.y + (times - 1) * y })
+  }
+
+  if times < 0 {
+    steps_by_period(tile, x, y, at, times + 1)
+    step_by_period(tile, x, y, Point { x: at.x + times * x, y: at.y + times * y })
+  }
+}
+
+proof fn periods_lead_to_corner(tile: Grid, width: Side, height: Side, at: Point) {
+  require has_period(tile, width, 0), has_period(tile, 0, height)
+
+  corner = Point { x: wrap(at.x, width), y: wrap(at.y, height) }
+  claim stitch_at(tile, at) == stitch_at(tile, corner)
+
+  (across, down) = ((at.x - corner.x) / width, (at.y - corner.y) / height)
+  prove corner.x + across * width == at.x and corner.y + down * height == at.y
+  steps_by_period(tile, width, 0, corner, across)
+  steps_by_period(tile, 0, height, Point { x: at.x, y: corner.y }, down)
+}
+
+// It's enough to try a period on the tile's own stitches.
+proof fn period_of_one_tile(tile: Grid, across: Int, down: Int) {
+  require every y in 0..tile.height {
+    every x in 0..tile.width {
+      stitch_at(tile, Point { x: x + across, y: y + down }) == tile.rows[y][x]
+    }
+  }
+
+  claim has_period(tile, across, down)
+
+  prove every at: Point {
+    stitch_at(tile, Point { x: at.x + across, y: at.y + down }) == stitch_at(tile, at)
+  } by {
+    (x, y) = (wrap(at.x, tile.width), wrap(at.y, tile.height))
+    prove stitch_at(tile, Point { x: x + across, y: y + down }) == tile.rows[y][x]
+    pattern.wrap_first(at.x, across, tile.width)
+    pattern.wrap_first(at.y, down, tile.height)
+  }
+
+  unfold has_period(tile, across, down)
+}
+
+// A stitch's place in the repeat, one tile further on, is in the chart and has the same place in
+// the tile.
+proof fn one_tile_further(chart_size: Side, repeat_size: Side, tile_size: Side, at: Int) {
+  require shows_enough(chart_size, repeat_size, tile_size),
+    tile_size <= repeat_size,
+    0 <= at < repeat_size
+  claim (at + tile_size) % chart_size % tile_size == at % tile_size
+  claim (at + tile_size) % chart_size % repeat_size == wrap(at + tile_size, repeat_size)
+}
+
+proof fn tile_size_is_a_period(chart: Grid, tile: Grid, repeat: Grid) {
+  require is_smallest_tile(chart, tile), is_drawn_from(chart, tile, repeat)
+  claim tile.width <= repeat.width and tile.height <= repeat.height
+  claim has_period(repeat, tile.width, 0) and has_period(repeat, 0, tile.height)
+
+  prove repeats_corner(chart, repeat.width, repeat.height)
+  prove tile.width <= repeat.width and tile.height <= repeat.height
+  prove every y in 0..repeat.height {
+    every x in 0..repeat.width {
+      stitch_at(repeat, Point { x: x + tile.width, y }) == repeat.rows[y][x]
+    }
+  } by {
+    one_tile_further(chart.width, repeat.width, tile.width, x)
+    prove chart.rows[y][(x + tile.width) % chart.width] == chart.rows[y][x]
+  }
+
+  prove every y in 0..repeat.height {
+    every x in 0..repeat.width {
+      stitch_at(repeat, Point { x, y: y + tile.height }) == repeat.rows[y][x]
+    }
+  } by {
+    one_tile_further(chart.height, repeat.height, tile.height, y)
+    prove chart.rows[(y + tile.height) % chart.height][x] == chart.rows[y][x]
+  }
+
+  period_of_one_tile(repeat, tile.width, 0)
+  period_of_one_tile(repeat, 0, tile.height)
+}
+
+// A chart's tile gives the same pattern as the repeat that the chart was drawn from.
+pub proof fn tile_keeps_pattern(chart: Grid, tile: Grid, repeat: Grid) {
+  require is_smallest_tile(chart, tile), is_drawn_from(chart, tile, repeat)
+  claim same_pattern(repeat, pattern.unmoved(), tile)
+
+  tile_size_is_a_period(chart, tile, repeat)
+  prove every at: Point {
+    stitch_at(repeat, pattern.unmoved().of(at)) == stitch_at(tile, at)
+  } by {
+    periods_lead_to_corner(repeat, tile.width, tile.height, at)
+    (x, y) = (wrap(at.x, tile.width), wrap(at.y, tile.height))
+    prove chart.rows[y][x] == tile.rows[y][x] and chart.rows[y][x] == repeat.rows[y][x]
+  }
+
+  unfold same_pattern(repeat, pattern.unmoved(), tile)
+}
+
+proof fn period_carries_over(a: Grid, move: Move, b: Grid, x: Int, y: Int) {
+  require same_pattern(a, move, b), has_period(a, x, y), x == 0 or y == 0
+  claim has_period(b, x, y)
+
+  prove every at: Point {
+    stitch_at(b, Point { x: at.x + x, y: at.y + y }) == stitch_at(b, at)
+  } by {
+    further = Point { x: at.x + x, y: at.y + y }
+    pattern.same_at(a, move, b, further, at)
+    step_by_period(a, x, y, move.of(at))
+    step_by_period(a, x, y, move.of(further))
+  }
+
+  unfold has_period(b, x, y)
+}
+
+proof fn periods_subtract(tile: Grid, x: Int, y: Int, less_x: Int, less_y: Int) {
+  require has_period(tile, x, y), has_period(tile, less_x, less_y)
+  claim has_period(tile, x - less_x, y - less_y)
+
+  prove every at: Point {
+    stitch_at(tile, Point { x: at.x + x - less_x, y: at.y + y - less_y }) == stitch_at(tile, at)
+  } by {
+    step_by_period(tile, x, y, at)
+    step_by_period(tile, less_x, less_y, Point { x: at.x + x - less_x, y: at.y + y - less_y })
+  }
+
+  unfold has_period(tile, x - less_x, y - less_y)
+}
+
+proof fn periods_repeat_corner(chart: Grid, tile: Grid, width: Side, height: Side) {
+  require is_smallest_tile(chart, tile), has_period(tile, width, 0), has_period(tile, 0, height)
+  claim repeats_corner(chart, width, height)
+
+  prove every y in 0..chart.height {
+    every x in 0..chart.width { chart.rows[y][x] == chart.rows[y % height][x % width] }
+  } by {
+    periods_lead_to_corner(tile, width, height, Point { x, y })
+    prove chart.rows[y][x] == stitch_at(tile, Point { x, y })
+    prove chart.rows[y % height][x % width]
+      == stitch_at(tile, Point { x: x % width, y: y % height })
+  }
+}
+
+// A shorter period, or else what it leaves of the tile, would fit twice and give a smaller tile.
+proof fn no_shorter_period(chart: Grid, tile: Grid, width: Side, height: Side) {
+  require is_smallest_tile(chart, tile), has_period(tile, width, 0), has_period(tile, 0, height)
+  claim tile.width <= width and tile.height <= height
+
+  size_is_a_period(tile)
+  if width < tile.width {
+    periods_subtract(tile, tile.width, 0, width, 0)
+    periods_repeat_corner(chart, tile, min(width, tile.width - width), tile.height)
+  }
+
+  if height < tile.height {
+    periods_subtract(tile, 0, tile.height, 0, height)
+    periods_repeat_corner(chart, tile, tile.width, min(height, tile.height - height))
+  }
+}
+
+// No tile with the same pattern is narrower or shorter than a chart's smallest.
+pub proof fn tile_is_no_larger(other: Grid, move: Move, tile: Grid, chart: Grid) {
+  require same_pattern(other, move, tile), is_smallest_tile(chart, tile)
+  claim tile.width <= other.width and tile.height <= other.height
+
+  size_is_a_period(other)
+  period_carries_over(other, move, tile, other.width, 0)
+  period_carries_over(other, move, tile, 0, other.height)
+  no_shorter_period(chart, tile, other.width, other.height)
+}
