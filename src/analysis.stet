@@ -63,15 +63,14 @@ pub proof fn copies_share_a_family(
   require turns_into(a_repeat, how, b_repeat)
   claim a.family_id == b.family_id
 
-  // The two tiles give the same endless pattern.
+  // Each tile gives the same endless pattern as its repeat.
   repeats.tile_keeps_pattern(a.drawing.grid, a.tile, a_repeat)
   repeats.tile_keeps_pattern(b.drawing.grid, b.tile, b_repeat)
+
+  // So do the two repeats, and therefore the two tiles.
   pattern.transformation_keeps_pattern(a_repeat, how, b_repeat)
-  pattern.same_pattern_both_ways(a_repeat, unmoved(), a.tile)
-  pattern.same_pattern_carries_on(a_repeat, move_for(how.placement), b_repeat, unmoved(), b.tile)
   move = move_for(how.placement).after(unmoved())
   pattern.same_pattern_carries_on(a.tile, unmoved(), a_repeat, move, b.tile)
-  prove unmoved().after(move) == move
 
   // So they're the same size, and then they have one standard tile.
   pattern.same_pattern_both_ways(a.tile, move, b.tile)

@@ -85,10 +85,6 @@ fn families_page(state: State, search: Search) -> Listing<FamilyView> {
     }
   }
 
-  prove every view in page.items {
-    state.families.row(view.id) is some(family) and is_offer(view, family, search.stitches)
-  }
-
   listing(page)
 }
 

@@ -54,7 +54,7 @@ pub proof fn gaps_ignore_just_colors(a: [Color], b: [Color]) {
       every i in 0..j { (a[i] == a[j]) == (b[i] == b[j]) }
     } by {
       gaps_link_a_color(a, b, i, j)
-      gaps_link_a_color(b, a, i, j)
+      gaps_link_a_color(b, a, i, j)  // and the other way round
     }
   }
 }

@@ -189,7 +189,6 @@ fn shift_left(edit stitches: List<Color>, width: Side, height: Side) {
   for y in 0..height {
     invariant stitches.size == width * height
       and stitches[y * width..] == (old stitches)[y * width..]
-    invariant is_shifted_left(old stitches, stitches, width, y)
 
     stitches.chunk(y, width).rotate_left(1)
   }

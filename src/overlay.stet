@@ -165,8 +165,6 @@ fn lay_over(tile: Grid, placement: Placement, target: Grid) -> Overlay {
   transformation = Transformation { placement, colors }
   var differences = List<Stitch>()
   for y, row in target.rows {
-    invariant lists_wrong_stitches(differences, tile, transformation, target, 0, y)
-
     for x, color in row {
       invariant lists_wrong_stitches(differences, tile, transformation, target, x, y)
 

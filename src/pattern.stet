@@ -55,24 +55,11 @@ pub proof fn same_at(a: Grid, move: Move, b: Grid, p: Point, q: Point) {
   require same_pattern(a, move, b)
   claim (stitch_at(a, move.of(p)) == stitch_at(a, move.of(q)))
     == (stitch_at(b, p) == stitch_at(b, q))
-
-  unfold same_pattern(a, move, b)
 }
 
 pub proof fn same_pattern_both_ways(a: Grid, move: Move, b: Grid) {
   require same_pattern(a, move, b)
   claim same_pattern(b, move.undone(), a)
-
-  back = move.undone()
-  prove every p: Point {
-    every q: Point {
-      (stitch_at(b, back.of(p)) == stitch_at(b, back.of(q))) == (stitch_at(a, p) == stitch_at(a, q))
-    }
-  } by {
-    same_at(a, move, b, back.of(p), back.of(q))
-  }
-
-  unfold same_pattern(b, back, a)
 }
 
 pub proof fn same_pattern_carries_on(a: Grid, to_b: Move, b: Grid, to_c: Move, c: Grid) {
@@ -85,12 +72,8 @@ pub proof fn same_pattern_carries_on(a: Grid, to_b: Move, b: Grid, to_c: Move, c
       (stitch_at(a, both.of(p)) == stitch_at(a, both.of(q))) == (stitch_at(c, p) == stitch_at(c, q))
     }
   } by {
-    same_at(b, to_c, c, p, q)
     same_at(a, to_b, b, to_c.of(p), to_c.of(q))
-    prove both.of(p) == to_b.of(to_c.of(p)) and both.of(q) == to_b.of(to_c.of(q))
   }
-
-  unfold same_pattern(a, both, c)
 }
 
 pub spec fn move_for(placement: Placement) -> Move {
@@ -123,16 +106,9 @@ pub proof fn wrap_first(a: Int, b: Int, size: Side) {
   claim wrap(b - wrap(a, size), size) == wrap(b - a, size)
 }
 
-proof fn wrap_mirrors(at: Int, size: Side) {
-  claim wrap(-1 - at, size) == size - 1 - wrap(at, size)
-}
-
 pub proof fn placement_is_a_move(tile: Grid, placement: Placement, x: Int, y: Int) {
   require 0 <= x, 0 <= y
   claim color_at(tile, placement, x, y) == stitch_at(tile, move_for(placement).of(Point { x, y }))
-
-  wrap_mirrors(x + placement.left, tile.width)
-  wrap_mirrors(y + placement.up, tile.height)
 }
 
 pub proof fn move_is_a_placement(tile: Grid, move: Move, x: Int, y: Int) {

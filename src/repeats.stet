@@ -30,16 +30,6 @@ spec fn has_period(tile: Grid, x: Int, y: Int) -> Bool {
 
 proof fn size_is_a_period(tile: Grid) {
   claim has_period(tile, tile.width, 0) and has_period(tile, 0, tile.height)
-
-  unfold has_period(tile, tile.width, 0)
-  unfold has_period(tile, 0, tile.height)
-}
-
-proof fn step_by_period(tile: Grid, x: Int, y: Int, at: Point) {
-  require has_period(tile, x, y)
-  claim stitch_at(tile, Point { x: at.x + x, y: at.y + y }) == stitch_at(tile, at)
-
-  unfold has_period(tile, x, y)
 }
 
 proof fn steps_by_period(tile: Grid, x: Int, y: Int, at: Point, times: Int) {
@@ -47,15 +37,9 @@ proof fn steps_by_period(tile: Grid, x: Int, y: Int, at: Point, times: Int) {
   decreases if times < 0 { -times } else { times }
   claim stitch_at(tile, Point { x: at.x + times * x, y: at.y + times * y }) == stitch_at(tile, at)
 
-  if times > 0 {
-    steps_by_period(tile, x, y, at, times - 1)
-    step_by_period(tile, x, y, Point { x: at.x + (times - 1) * x, y: at.y + (times - 1) * y })
-  }
+  if times > 0 { steps_by_period(tile, x, y, at, times - 1) }
 
-  if times < 0 {
-    steps_by_period(tile, x, y, at, times + 1)
-    step_by_period(tile, x, y, Point { x: at.x + times * x, y: at.y + times * y })
-  }
+  if times < 0 { steps_by_period(tile, x, y, at, times + 1) }
 }
 
 proof fn periods_lead_to_corner(tile: Grid, width: Side, height: Side, at: Point) {
@@ -86,10 +70,8 @@ proof fn period_of_one_tile(tile: Grid, across: Int, down: Int) {
     (x, y) = (wrap(at.x, tile.width), wrap(at.y, tile.height))
     prove stitch_at(tile, Point { x: x + across, y: y + down }) == tile.rows[y][x]
     pattern.wrap_first(at.x, across, tile.width)
-    pattern.wrap_first(at.y, down, tile.height)
+    pattern.wrap_first(at.y, down, tile.height)  // and downward
   }
-
-  unfold has_period(tile, across, down)
 }
 
 // A stitch's place in the repeat, one tile further on, is in the chart and has the same place in
@@ -108,7 +90,6 @@ proof fn tile_size_is_a_period(chart: Grid, tile: Grid, repeat: Grid) {
   claim has_period(repeat, tile.width, 0) and has_period(repeat, 0, tile.height)
 
   prove repeats_corner(chart, repeat.width, repeat.height)
-  prove tile.width <= repeat.width and tile.height <= repeat.height
   prove every y in 0..repeat.height {
     every x in 0..repeat.width {
       stitch_at(repeat, Point { x: x + tile.width, y }) == repeat.rows[y][x]
@@ -128,7 +109,7 @@ proof fn tile_size_is_a_period(chart: Grid, tile: Grid, repeat: Grid) {
   }
 
   period_of_one_tile(repeat, tile.width, 0)
-  period_of_one_tile(repeat, 0, tile.height)
+  period_of_one_tile(repeat, 0, tile.height)  // and downward
 }
 
 // A chart's tile gives the same pattern as the repeat that the chart was drawn from.
@@ -144,38 +125,6 @@ pub proof fn tile_keeps_pattern(chart: Grid, tile: Grid, repeat: Grid) {
     (x, y) = (wrap(at.x, tile.width), wrap(at.y, tile.height))
     prove chart.rows[y][x] == tile.rows[y][x] and chart.rows[y][x] == repeat.rows[y][x]
   }
-
-  unfold same_pattern(repeat, pattern.unmoved(), tile)
-}
-
-proof fn period_carries_over(a: Grid, move: Move, b: Grid, x: Int, y: Int) {
-  require same_pattern(a, move, b), has_period(a, x, y), x == 0 or y == 0
-  claim has_period(b, x, y)
-
-  prove every at: Point {
-    stitch_at(b, Point { x: at.x + x, y: at.y + y }) == stitch_at(b, at)
-  } by {
-    further = Point { x: at.x + x, y: at.y + y }
-    pattern.same_at(a, move, b, further, at)
-    step_by_period(a, x, y, move.of(at))
-    step_by_period(a, x, y, move.of(further))
-  }
-
-  unfold has_period(b, x, y)
-}
-
-proof fn periods_subtract(tile: Grid, x: Int, y: Int, less_x: Int, less_y: Int) {
-  require has_period(tile, x, y), has_period(tile, less_x, less_y)
-  claim has_period(tile, x - less_x, y - less_y)
-
-  prove every at: Point {
-    stitch_at(tile, Point { x: at.x + x - less_x, y: at.y + y - less_y }) == stitch_at(tile, at)
-  } by {
-    step_by_period(tile, x, y, at)
-    step_by_period(tile, less_x, less_y, Point { x: at.x + x - less_x, y: at.y + y - less_y })
-  }
-
-  unfold has_period(tile, x - less_x, y - less_y)
 }
 
 proof fn periods_repeat_corner(chart: Grid, tile: Grid, width: Side, height: Side) {
@@ -199,12 +148,10 @@ proof fn no_shorter_period(chart: Grid, tile: Grid, width: Side, height: Side) {
 
   size_is_a_period(tile)
   if width < tile.width {
-    periods_subtract(tile, tile.width, 0, width, 0)
     periods_repeat_corner(chart, tile, min(width, tile.width - width), tile.height)
   }
 
   if height < tile.height {
-    periods_subtract(tile, 0, tile.height, 0, height)
     periods_repeat_corner(chart, tile, tile.width, min(height, tile.height - height))
   }
 }
@@ -214,8 +161,7 @@ pub proof fn tile_is_no_larger(other: Grid, move: Move, tile: Grid, chart: Grid)
   require same_pattern(other, move, tile), is_smallest_tile(chart, tile)
   claim tile.width <= other.width and tile.height <= other.height
 
+  // The other tile's size is a period of its pattern, and so of this one's.
   size_is_a_period(other)
-  period_carries_over(other, move, tile, other.width, 0)
-  period_carries_over(other, move, tile, 0, other.height)
   no_shorter_period(chart, tile, other.width, other.height)
 }

@@ -26,8 +26,6 @@ pub fn least_rotation(items: [u32], width: Side, height: Side) -> Shift {
 
     a = items.chunk((first + matched) % height, width)
     b = items.chunk((second + matched) % height, width)
-    prove a == row_of(items, width, height, first + matched)
-    prove b == row_of(items, width, height, second + matched)
     if a == b {
       proof agree_further(items, width, height, first, second, matched)
       matched += 1

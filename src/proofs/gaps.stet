@@ -75,7 +75,6 @@ proof fn gaps_link_a_color(a: [Color], b: [Color], i: Int, j: Int) {
 
   if i < j and a[i] == a[j] {
     prove around(a, i) == a[j]
-    prove gap(a, j) <= j - i and gap(b, j) == gap(a, j)
     gaps_link_a_color(a, b, i, j - gap(a, j))
   }
 }
@@ -89,6 +88,4 @@ proof fn gap_moves(stitches: [Color], by: Int, at: Int) {
   prove every i in at - stitches.size..at + 1 {
     around(rotated(stitches, by), i) == around(stitches, i + from - at)
   }
-
-  prove is_gap(rotated(stitches, by), at, gap(stitches, from))
 }

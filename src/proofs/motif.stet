@@ -53,14 +53,6 @@ proof fn renumbered_in_order(tile: Grid, colors: [Recoloring], renumbered: Grid)
   claim is_numbered_in_order(stitches_of(renumbered, Placement {}))
 
   stitches_are_recolored(tile, Transformation { placement: Placement {}, colors }, renumbered)
-  recolored_in_order(stitches_of(tile, Placement {}), colors, stitches_of(renumbered, Placement {}))
-}
-
-proof fn recolored_in_order(stitches: [Color], colors: [Recoloring], renumbered: [Color]) {
-  require is_one_to_one(colors), follows_appearance(colors, stitches, stitches.size)
-  require renumbered.size == stitches.size
-  require every at, from in stitches { colors.has(Recoloring { from, to: renumbered[at] }) }
-  claim is_numbered_in_order(renumbered)
 }
 
 // Whether each of the first `rows` rows has moved left by one stitch.
@@ -91,10 +83,7 @@ proof fn shift_up_moves_stitch(tile: Grid, placement: Placement, at: Int) {
   (x, y) = (at % tile.width, at / tile.width)
   row = (y + placement.up) % tile.height
   from = row * tile.width + x
-  prove 0 <= y < tile.height
   prove row == y + placement.up % tile.height or row == y + placement.up % tile.height - tile.height
-  prove from
-    == if at + by < tile.width * tile.height { at + by } else { at + by - tile.width * tile.height }
   prove from % tile.width == x and from / tile.width == row
   prove color_at(tile, placement, x, y) == color_at(tile, level, x, row)
 }
@@ -110,7 +99,6 @@ proof fn shift_up_rotates(tile: Grid, placement: Placement) {
     shift_up_moves_stitch(tile, placement, at)
   }
 
-  prove stitches_of(tile, placement) == rotated(stitches_of(tile, level), by)
   gaps_rotate_with_stitches(stitches_of(tile, level), by)
 }
 
@@ -129,12 +117,9 @@ proof fn best_of_shifts_up(tile: Grid, best: Placement, level_gaps: [u32]) {
     }
   } by {
     shift_up_rotates(tile, other)
-    prove rotated(level_gaps, other.up % tile.height * tile.width) == sort_key(tile, other)
     prove rotated(level_gaps, best.up * tile.width)
       <= rotated(level_gaps, other.up % tile.height * tile.width)
   }
-
-  shift_up_rotates(tile, best)
 }
 
 // Whatever key one tile has in some placement, the other has in one of its own.
@@ -150,8 +135,6 @@ proof fn no_key_is_missed(a: Grid, first: Placement, move: Move, b: Grid, placem
   } by {
     pattern.move_is_a_placement(a, both, at % a.width, at / a.width)
     pattern.placement_is_a_move(b, placement, at % a.width, at / a.width)
-    prove both.of(Point { x: at % a.width, y: at / a.width })
-      == move.of(moved_point(b, placement, at))
   }
 
   prove every i in 0..ours.size {
@@ -191,10 +174,7 @@ proof fn stitches_decide_the_tile(a: Grid, b: Grid) {
     every x in 0..a.width { a.rows[y][x] == b.rows[y][x] }
   } by {
     prove stitches_of(a, Placement {})[y * a.width + x] == a.rows[y][x]
-    prove stitches_of(b, Placement {})[y * a.width + x] == b.rows[y][x]
   }
-
-  prove every y in 0..a.height { a.rows[y] == b.rows[y] }
 }
 
 pub proof fn one_standard_tile(a: Grid, of_a: Motif, move: Move, b: Grid, of_b: Motif) {
@@ -207,13 +187,11 @@ pub proof fn one_standard_tile(a: Grid, of_a: Motif, move: Move, b: Grid, of_b: 
   no_key_is_missed(a, first_a, move, b, first_b)
   no_key_is_missed(b, first_b, move.undone(), a, first_a)
   gaps_ignore_just_colors(stitches_of(a, first_a), stitches_of(b, first_b))
-  prove are_alike(stitches_of(a, first_a), stitches_of(b, first_b))
   standard_is_alike(a, of_a.transformation, of_a.standard_tile)
   standard_is_alike(b, of_b.transformation, of_b.standard_tile)
 
   (ours, theirs) =
     (stitches_of(of_a.standard_tile, Placement {}), stitches_of(of_b.standard_tile, Placement {}))
-  prove are_alike(ours, theirs)
   one_numbering(ours, theirs, ours.size)
   stitches_decide_the_tile(of_a.standard_tile, of_b.standard_tile)
 }

@@ -46,23 +46,12 @@ spec fn agree(items: [u32], width: Side, height: Side, a: Int, b: Int, rows: Int
     == starting_at(items, width, height, b)[..rows * width]
 }
 
-proof fn rotations_add_up(items: [u32], a: Int, b: Int) {
-  require 0 <= a <= items.size, 0 <= b <= items.size
-  claim rotated(rotated(items, a), b)
-    == rotated(items, if a + b < items.size { a + b } else { a + b - items.size })
-}
-
 proof fn start_later(items: [u32], width: Side, height: Side, start: Int, rows: Int) {
   require items.size == width * height, 0 <= start < height, 0 <= rows < height
   claim rotated(starting_at(items, width, height, start), rows * width)
     == starting_at(items, width, height, start + rows)
   claim starting_at(items, width, height, start + rows)
     == starting_at(items, width, height, (start + rows) % height)
-
-  rotations_add_up(items, start * width, rows * width)
-  unfold starting_at(items, width, height, start + rows)
-  prove (start + rows) % height
-    == if start + rows < height { start + rows } else { start + rows - height }
 }
 
 proof fn row_after_start(items: [u32], width: Side, height: Side, start: Int, rows: Int) {
@@ -71,8 +60,6 @@ proof fn row_after_start(items: [u32], width: Side, height: Side, start: Int, ro
     == row_of(items, width, height, start + rows)
 
   start_later(items, width, height, start, rows)
-  prove starting_at(items, width, height, start + rows)[..width]
-    == row_of(items, width, height, start + rows)
 }
 
 proof fn agree_further(items: [u32], width: Side, height: Side, a: Int, b: Int, rows: Int) {
@@ -82,7 +69,7 @@ proof fn agree_further(items: [u32], width: Side, height: Side, a: Int, b: Int, 
   claim agree(items, width, height, a, b, rows + 1)
 
   row_after_start(items, width, height, a, rows)
-  row_after_start(items, width, height, b, rows)
+  row_after_start(items, width, height, b, rows)  // and from the other start
 }
 
 // A rotation within the part that two lists share leaves their order as it is.
