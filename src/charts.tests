@@ -43,6 +43,26 @@ test "a file that isn't a grid is refused, with the line that's at fault" {
   })
 }
 
+test "each other fault in a file is named, and nothing is saved" {
+  with_server(() => {
+    ann = sign_up("ann")
+    faults: List<(List<u8>, Str)> = [
+      ([0xe4, 'a'], "the chart isn't UTF-8 text"),
+      (concat(["\n\n"]), "the chart has no stitches"),
+      (concat(["X".repeat(257)]), "a chart can have at most 256 rows of 256 stitches"),
+      (concat([grid.standard_alphabet, "#"]), "a chart can have at most 64 colors"),
+      (concat(["X.\nX\t"]), "line 2 has a tab, or another character that can't be a stitch"),
+    ]
+    for (file, message) in faults {
+      refused = upload(ann, file)
+      expect refused.status() == 400 and refused.text_at("message") == message
+    }
+
+    expect ann.get("/charts").json_at("items") == "[]"
+      and ann.get("/families").json_at("items") == "[]"
+  })
+}
+
 fn original_of(chart: Reply) -> Reply { anonymous().get("/charts/{chart.text_at("id")}/original") }
 
 test "each copy keeps its own bytes and credit, after a power loss and after its member leaves" {

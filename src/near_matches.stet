@@ -80,7 +80,7 @@ data Decision is Json { verdict: Verdict }
 
 fn decide(caller: Staff<Text>, request: Request, id: Str, decision: Decision) -> Response {
   database.write(request, caller, (state, tx) => {
-    // The caller may have been dismissed while this change waited for its turn.
+    // The route has checked this too, but the rule is about the role that the change sees.
     if tx.role < moderator_role {
       fail error.forbidden("only a moderator decides a near match")
     }

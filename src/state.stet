@@ -106,6 +106,7 @@ pub data Upload { title: Title, notes: Notes, file_name: FileName, file: Analyze
 pub fn State.add_chart(edit self, tx: Tx, id: Str, upload: Upload) -> Chart {
   claim @charts.row(id) is some(saved) and identical(saved, result)
   claim result.original.bytes == upload.file.bytes
+  claim tx.members.get(tx.user_id) is some(member) and result.credit.name == member.name
   claim is_analysis_of(result.analysis, result.original.bytes)
 
   Upload { title, notes, file_name, file } = upload
