@@ -26,7 +26,8 @@
    removes a near match, or points it at other charts or families.
 8. A near match's differences are exactly the stitches that its transformation gets wrong, and are
    within the limits in README.md.
-9. Every two charts are compared, unless they share a family or their families were suggested already.
+9. The search skips a pair of charts only if they share a family, their families were suggested
+   already, or neither's tile fits in the other chart.
 
 ## Other rules
 - An upload that's sent again under its `idempotency-key` isn't saved twice. It gets 409, and not

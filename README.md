@@ -55,31 +55,52 @@ mirror it, shift it left and up with the stitches wrapping around, and then repl
 
 Two charts are a **near match** if one's tile, transformed and repeated, covers the other's tile (or
 the whole chart, if that tile is too small) with few stitches wrong. That's at most 1 in 16 of the
-stitches, 1 in 4 of those that aren't background, and 16 in all. `differences` lists them, counting
-from 0 at the top left. The search runs in the background, and takes about a quarter of a second for
-a new chart among 1,500. It tries only the 64 likeliest placements, and pairs the colors greedily,
-so it can miss a borderline pair.
+stitches, 1 in 4 of those that aren't the commonest color, and 16 in all. `differences` lists them,
+counting from 0 at the top left. The search runs in the background, and takes about a quarter of a
+second for a new chart among 1,500. It tries only the 64 likeliest placements, and pairs the colors
+greedily, so it can miss a borderline pair.
 
 ## How sure it is
 
+The proofs are about calls that return, and take the store's tables on trust. They start from the
+grid that's read from a file, and stop before a response is written.
+
 **Proved**
 - No route or job changes or removes a saved chart or family. That includes a chart's file, its
-  credit and which family it's in. A chart is credited to the id of the member who uploads it.
-- Repeating the tile that's found for a grid gives back every stitch, and no narrower or shorter tile
-  would do.
-- The transformation that's found for a tile turns it exactly into its standard tile, and neither
-  merges nor splits a color.
-- The test of a stitch count accepts a tile exactly when it goes around a whole number of times.
+  credit and which family it's in. A chart is credited to the id and name of the member who uploads it.
+- A chart's tile, transformation and family id are saved with the file that they were worked out
+  from. The claim is on `State.add_chart`, which is the only way for another module to save a chart.
+- Repeating a chart's tile gives back every stitch, and no narrower or shorter tile would do.
+- Every tile has a standard tile. The stated transformation gives it exactly, and neither merges nor
+  splits a color.
+- Two charts get the same family id if one's repeat can be recolored, mirrored and shifted into the
+  other's (`copies_share_a_family`). In each direction, a chart has to show at least two whole
+  repeats, or exactly one that doesn't look like a shorter repeat cut off. The id depends on the file
+  alone, so the order of uploads can't change it.
+- Each family on a page for a stitch count is a saved one, and its `repeats` times its width is that
+  count. The page's filter rejects only the families that don't fit. Splitting the list into pages is
+  only tested.
+- When two charts are compared and found near, the `differences` are exactly the stitches that the
+  transformation gets wrong, each once, and are within the three limits above. Saving and showing
+  that result is only tested.
+- No route or job removes a near match, or changes anything but its review. Only a moderator or an
+  admin changes a review, and it then has their id.
 
 **Checked at every change,** which is refused otherwise
-- A new chart's saved transformation gives its family's saved tile, and a family's id is its tile's hash.
-- Only a moderator decides a near match, and only a chart's uploader adds its photos. Quotas hold.
+- A new chart's saved transformation gives its family's saved tile, and a family's id is its tile's
+  hash. So two unlike motifs can't share a family, even if their hashes were equal.
+- A new chart's id sorts after every earlier one, which the search relies on.
+- A new near match names two saved charts, and links their families.
+- Only a chart's uploader adds its photos, and a member's charts are within their quota.
+
+The server library limits a member's photos to 1 GiB. No test here reaches that.
 
 **Only tested**
-- That every recoloring, mirror image, shift and repeat of a motif reaches the same family, in any
-  order of uploads. Every tile of several small sizes is compared with a plain model, and larger ones
-  are generated.
-- Reading a file as a grid, copying the member's name, and all that responses show, including lists
-  and downloads.
-- The search for near matches, against trying every placement of two-color tiles.
+- Reading a file as a grid, taking the file from its form, and hashing a standard tile to its id.
+- All that responses show, including lists and downloads.
+- That every family that fits is on exactly one page, even while others are being added.
+- That the search finds the near matches. It's compared with trying every placement of two-color
+  tiles, and with planted mistakes in up to six colors.
+- That a pair of charts is still compared after a crash, when they're uploaded at the same time, and
+  when the clock has stepped back.
 - Access to each route, requests at the same time, crashes and disk faults, and the largest inputs.
