@@ -1,6 +1,6 @@
 import tasks
 import server/scenarios { day, kill, move_clock, power_loss, start, wait }
-import ./scenes { flawed_star, settled_queue, sign_up, star, upload, with_server }
+import ./scenes { flawed_star, settled_queue, sign_up, slip_at, star, upload, with_server }
 
 with scenarios
 
@@ -118,5 +118,16 @@ test "whatever fails, a saved chart is searched" {
 
     saved = ann.get("/charts").int_at("items.size")
     expect settled_queue().int_at("items.size") == saved - 1
+  })
+}
+
+test "an upload adds at most ten near matches to the queue, however many charts it's near" {
+  with_server(() => {
+    ann = sign_up("ann")
+    for stitch in 0..14 {
+      before = settled_queue().int_at("items.size")
+      _ = upload(ann, slip_at(stitch))
+      expect settled_queue().int_at("items.size") - before == min(stitch, 10)
+    }
   })
 }

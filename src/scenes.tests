@@ -1,7 +1,9 @@
 // Helpers for the tests that run the real server on a simulated network, disk and clock.
 import multipart
 import server/scenarios { Reply, TestClient, anonymous, as_user, becomes_true }
+import ./grid { Grid }
 import ./main
+import ./samples
 
 pub fn with_server(scene: fn()) {
   scenarios.run(main.main, settings: ["ADMIN_NAME=aino", "ADMIN_PASSWORD=aino password"], scene)
@@ -30,11 +32,18 @@ pub fn upload(client: TestClient, file: [u8]) -> Reply {
 pub const star = "...X....\n..XXX...\n.XX.XX..\nXX...XX.\n.XX.XX..\n..XXX...\n...X....\n........\n"
 pub const flawed_star: Text = star.replace("XX...XX.", "XX.X.XX.")
 
+// A motif with no symmetry, and one stitch in a third color. Any two of these are a near match.
+pub fn slip_at(stitch: Int) -> Text {
+  exact = samples.random_grid(8, 8, 2, 1)
+  slipped = Grid.filled_by(8, 8, (x, y) => if 8 * y + x == stitch { 2 } else { exact.rows[y][x] })
+  slipped.standard_lines().join("\n")
+}
+
 // Returns the moderators' queue, once every chart has been searched.
 pub fn settled_queue() -> Reply {
   moderator = admin()
   expect becomes_true(30m, () => moderator.get("/near-matches").int_at("charts_waiting") == 0)
-  moderator.get("/near-matches")
+  moderator.get("/near-matches?limit=200")
 }
 
 // The start of a PNG, which is all that the server looks at.
