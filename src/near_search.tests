@@ -1,6 +1,6 @@
 import tasks
-import server/scenarios { day, kill, move_clock, power_loss, start, wait }
-import ./scenes { flawed_star, settled_queue, sign_up, slip_at, star, upload, with_server }
+import server/scenarios { Reply, day, kill, move_clock, power_loss, start, wait }
+import ./scenes { admin, flawed_star, settled_queue, sign_up, slip_at, star, upload, with_server }
 
 with scenarios
 
@@ -129,5 +129,35 @@ test "an upload adds at most ten near matches to the queue, however many charts 
       _ = upload(ann, slip_at(stitch))
       expect settled_queue().int_at("items.size") - before == min(stitch, 10)
     }
+  })
+}
+
+// Turns down these near matches, all at once.
+fn turn_down(queue: Reply, count: Int) {
+  moderator = admin()
+  replies = tasks.map_index(count, i => {
+    moderator.put("/near-matches/{queue.text_at("items.{i}.id")}", `{"verdict":"different"}`)
+  })
+
+  expect replies.all(reply => reply.status() == 200)
+}
+
+type Batch = Int where 5 <= it <= 90
+
+test "moderators who keep deciding are shown every pair in the end" (batch: Batch) {
+  set_time_limit(120s)
+  with_server(() => {
+    ann = sign_up("ann")
+    for stitch in 0..14 { _ = upload(ann, slip_at(stitch)) }
+    expect ann.delete("/me").status() == 204
+
+    var queue = settled_queue()
+    while queue.int_at("items.size") > 0 {
+      turn_down(queue, min(batch, queue.int_at("items.size")))
+      queue = settled_queue()
+    }
+
+    decided = admin().get("/near-matches?verdict=different&limit=200")
+    expect decided.int_at("items.size") == 14 * 13 / 2
   })
 }

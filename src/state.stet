@@ -14,6 +14,9 @@ pub const admin_role = 2
 const max_charts_per_member = 10_000
 const max_chart_bytes_per_member = 64 << 20
 
+// A thousand charts that are all alike make half a million pairs, which would fill the store.
+const max_pending_per_chart = 10
+
 pub type Title = Text where 1 <= it.char_count() <= 200 and not it.is_blank()
 pub type Notes = Text where it.char_count() <= 10_000
 pub type FileName = Text where 1 <= it.size <= 255
@@ -69,6 +72,9 @@ pub data NearMatch {
 
 pub fn NearMatch.verdict(self) -> Verdict { @review?.verdict else :pending }
 
+// The chart whose search found it.
+pub fn NearMatch.newer_chart_id(self) -> Text { max(@tile_chart_id, @target_chart_id) }
+
 pub fn family_pair(a: Str, b: Str) -> (Text, Text) {
   if a < b { (a, b) } else { (b, a) }
 }
@@ -77,12 +83,14 @@ pub data NearMatchIndexes {
   families: store.Index<(Text, Text)>,
   verdict: store.Index<Text>,
   variant_of: store.Index<Text>,
+  pending_for: store.Index<Text>,
 }
 
 pub NearMatchIndexes is store.Indexes<Text, NearMatch> {
   fn add_keys(edit self, _id: Text, near: NearMatch) {
     @families.add_unique(near.families)
     @verdict.add(near.verdict().name)
+    if near.verdict() is :pending { @pending_for.add(near.newer_chart_id()) }
     if near.verdict() is :variant {
       @variant_of.add(near.families.0)
       @variant_of.add(near.families.1)
@@ -221,6 +229,16 @@ pub State is saved_state.Stored {
       },
     )
     tx.guard_rule("a near match links the families of its two charts", true_families)
+
+    // A moderator who takes back a decision may go past this, since that adds no row.
+    few_pending = near_matches.all_changes(before.near_matches, (_, was, now) => {
+      added = now else return true
+      was is not none
+        or near_matches.count_by(it => it.pending_for, added.newer_chart_id())
+          <= max_pending_per_chart
+    })
+
+    tx.guard_rule("a chart adds only a few near matches that wait for a moderator", few_pending)
 
     own_photos = photos.all_changes(before.photos, ((chart_id, _), _, photo) => {
       after.uploader_of(chart_id) == tx.user_id or (photo is none and tx.role >= moderator_role)

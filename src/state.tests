@@ -164,6 +164,33 @@ test "a near match names two saved charts, and their families" {
   expect broken_by_near_match(0, none, wrong).contains("families of its two charts")
 }
 
+// Returns the rule that's broken by suggesting `count` earlier charts for the chart "z".
+fn broken_by_suggesting(count: Int, decided: Int) -> Text {
+  var before = State {}
+  for at in 0..count {
+    add_anns_chart(edit before, "a{at}", "X" + ".".repeat(at + 2))
+  }
+
+  add_anns_chart(edit before, "z", "X.")
+  broken_from(before, "bo", moderator_role, state => {
+    for at in 0..count {
+      (tile_chart_id, target_chart_id) = if at % 2 == 0 { ("a{at}", "z") } else { ("z", "a{at}") }
+      families = ["a{at}", "z"].filter_map(id => before.family_of(id))
+      state.near_matches.insert("n{at}", NearMatch {
+        ..near_match("a", "b", if at < decided { review_by("bo") } else { none }),
+        families: family_pair(families[0], families[1]),
+        tile_chart_id,
+        target_chart_id,
+      })
+    }
+  })
+}
+
+test "a chart adds at most ten near matches that aren't decided" {
+  expect broken_by_suggesting(10, decided: 0) == "" and broken_by_suggesting(11, decided: 1) == ""
+  expect broken_by_suggesting(11, decided: 0).contains("only a few near matches")
+}
+
 test "only a chart's uploader gives it a photo" {
   photo = Photo { file: attachments.fake_file(), media_type: "image/png" }
   expect broken_by("ann", state => state.photos.insert(("a", "p"), photo)) == ""
