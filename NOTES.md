@@ -28,6 +28,8 @@
    within the limits in README.md.
 9. The search skips a pair of charts only if they share a family, their families were suggested
    already, or neither's tile fits in the other chart.
+10. One member can't fill the store with near matches. A chart's search waits while ten of those that
+    it found are undecided, and goes on once a moderator decides one.
 
 ## Other rules
 - An upload that's sent again under its `idempotency-key` isn't saved twice. It gets 409, and not

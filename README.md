@@ -60,6 +60,9 @@ counting from 0 at the top left. The search runs in the background, and takes ab
 second for a new chart among 1,500. It tries only the 64 likeliest placements, and pairs the colors
 greedily, so it can miss a borderline pair.
 
+A chart's search takes the earlier charts oldest first, and stops while ten of its near matches are
+undecided. It goes on as moderators decide them, and until then isn't counted in `charts_waiting`.
+
 ## How sure it is
 
 The proofs are about calls that return, and take the store's tables on trust. They start from the
@@ -90,7 +93,8 @@ grid that's read from a file, and stop before a response is written.
 - A new chart's saved transformation gives its family's saved tile, and a family's id is its tile's
   hash. So two unlike motifs can't share a family, even if their hashes were equal.
 - A new chart's id sorts after every earlier one, which the search relies on.
-- A new near match names two saved charts, and links their families.
+- A new near match names two saved charts, and links their families. Its newer chart then has at
+  most ten that are undecided.
 - Only a chart's uploader adds its photos, and a member's charts are within their quota.
 
 The server library limits a member's photos to 1 GiB. No test here reaches that.
@@ -102,5 +106,5 @@ The server library limits a member's photos to 1 GiB. No test here reaches that.
 - That the search finds the near matches. It's compared with trying every placement of two-color
   tiles, and with planted mistakes in up to six colors.
 - That a pair of charts is still compared after a crash, when they're uploaded at the same time, and
-  when the clock has stepped back.
+  when the clock has stepped back, and that a search which has stopped at ten goes on to the end.
 - Access to each route, requests at the same time, crashes and disk faults, and the largest inputs.

@@ -106,7 +106,7 @@ fn add_chart(caller: SignedIn<Text>, request: Request, form: multipart.Form) -> 
   database.write(request, caller, (state, tx) => {
     id = tx.new_id()
     chart = state.add_chart(tx, id, Upload { title, notes, file_name, file })
-    near_search.schedule(edit tx, id)
+    near_search.schedule(state, edit tx, id)
     Created(chart_view(id, chart)).respond()
   })
 }

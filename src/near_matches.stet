@@ -92,7 +92,13 @@ fn decide(caller: Staff<Text>, request: Request, id: Str, decision: Decision) ->
       reviewed_at: tx.now,
     }
 
+    chart_id = near.newer_chart_id()
+    was_full = not state.has_room_to_suggest(chart_id)
     state.near_matches.put(id, near)
+    if was_full and state.has_room_to_suggest(chart_id) {
+      near_search.schedule(state, edit tx, chart_id)
+    }
+
     http.json_of(200, near_match_view(state, id, near))
   })
 }

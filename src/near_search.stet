@@ -25,9 +25,10 @@ Searches is jobs.Queue {
   Value = Search
 }
 
-// Call this in the change that saves the chart.
-pub fn schedule(edit tx: Tx, chart_id: Str) {
-  Searches {}.add(edit tx, tx.user_id, Search { chart_id })
+// Call this in the change that saves the chart, and in one that gives it room to suggest again.
+pub fn schedule(state: State, edit tx: Tx, chart_id: Str, done_through: Str = "") {
+  owner = state.uploader_of(chart_id) else panic("a chart is never removed")
+  Searches {}.add(edit tx, owner, Search { chart_id, done_through })
 }
 
 pub fn charts_waiting() -> Int { database.jobs().count(Searches {}) }
@@ -79,17 +80,18 @@ fn analysis_of(chart_id: Str) -> Analysis {
     else panic("a chart is never removed")
 }
 
-// The search only suggests, so what it saves has no review.
+// The search only suggests, so what it saves has no review. It stops when the chart has no room for
+// more, and the decision that makes room starts it over.
 fn save(edit state: State, edit tx: Tx, search: Search, progress: Progress) {
   for near in progress.found {
+    if not state.has_room_to_suggest(search.chart_id) { return }
     if state.may_suggest(near.families.0, near.families.1) {
       state.near_matches.insert(tx.new_id(), NearMatch { ..near, review: none })
     }
   }
 
-  if progress.rest is some(rest) {
-    owner = state.uploader_of(search.chart_id) else panic("a chart is never removed")
-    Searches {}.add(edit tx, owner, rest)
+  if progress.rest is some(rest) and state.has_room_to_suggest(search.chart_id) {
+    schedule(state, edit tx, rest.chart_id, rest.done_through)
   }
 }
 

@@ -149,6 +149,10 @@ pub fn State.may_suggest(self, family: Str, other_family: Str) -> Bool {
     and @near_matches.count_by(it => it.families, family_pair(family, other_family)) == 0
 }
 
+pub fn State.has_room_to_suggest(self, chart_id: Str) -> Bool {
+  @near_matches.count_by(it => it.pending_for, chart_id) < max_pending_per_chart
+}
+
 pub const database = saved_state.Database<State>.new()
 
 pub State is saved_state.Stored {
