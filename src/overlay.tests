@@ -101,3 +101,9 @@ test "at most one in 4 of the stitches that aren't background may differ" {
   target = Grid.filled_by(16, 16, (x, y) => if y == 3 and x < pattern { 1 } else { 0 })
   expect (find(flipped(target, [(5, 9), (12, 12)]), target) is not none) == is_near
 }
+
+test "one wrong stitch is found in a mirrored check, whose color changes at every stitch" {
+  tile = grid_of("acbdacbd/cadbdaca/bcacadad/dbdbdada/acbcbdbd/dbdadada/bcadbcad/dadadacb")
+  mirrored = grid_of("adbcadbc/dbdacaca/acacbdad/dbdbdada/bcacadbd/dadbdada/bdacbdac/dadadbca")
+  expect differences(tile, mirrored) == [(2, 4)]
+}
