@@ -107,3 +107,37 @@ test "one wrong stitch is found in a mirrored check, whose color changes at ever
   mirrored = grid_of("adbcadbc/dbdacaca/acacbdad/dbdbdada/bcacadbd/dadbdada/bdacbdac/dadadbca")
   expect differences(tile, mirrored) == [(2, 4)]
 }
+
+// Each block's color is drawn from those that the blocks to its left and above it can't have, so
+// the places where the color changes say little about how the tile was moved.
+fn blocks(edit rng: random.Rng, colors: Int) -> Grid {
+  (block_width, block_height) = (1 + rng.below(2), 1 + rng.below(2))
+  shades = random_grid(8 + 2 * rng.below(5), 8 + 2 * rng.below(5), colors / 2, u64(rng.below(9999)))
+  Grid.filled_by(shades.width * block_width, shades.height * block_height, (x, y) => {
+    (column, row) = (x / block_width, y / block_height)
+    Color(2 * shades.rows[row][column] + (column + row) % 2)
+  })
+}
+
+test "a copy that's well within the limits is found, however regular its blocks" (
+  placement: Placement,
+  seed: u64,
+) {
+  var rng = random.new(seed), swaps = List.filled_by(max_colors, color => Color(color))
+  rng.shuffle(edit swaps)
+  colors = 4 + 2 * rng.below(3)
+  tile = blocks(edit rng, colors)
+  chart = placement.lay(tile, tile.width + rng.below(8), tile.height + rng.below(8))
+
+  half_the_limit = min(chart.width * chart.height / 32, 8)
+  mistakes = List.filled_by(rng.below(half_the_limit + 1), _ => {
+    (rng.below(chart.width), rng.below(chart.height))
+  })
+
+  target = Grid.filled_by(chart.width, chart.height, (x, y) => {
+    slip = if mistakes.has((x, y)) { 1 + rng.below(colors) } else { 0 }
+    swaps[(chart.rows[y][x] + slip) % (colors + 1)]
+  })
+
+  expect differences(tile, target) is some(found) and found.size <= mistakes.size
+}
