@@ -1,13 +1,15 @@
 // Lays one tile over a grid, to see whether they differ in only a few stitches. What this finds is
 // only ever a suggestion for the moderators.
+import ./clashes
 import ./grid { Color, Grid, Side, max_colors }
 import ./outline
 import ./transformation { Mirror, Placement, Recoloring, Transformation, color_at, is_one_to_one }
 
 const max_differences = 16
 
-// This bounds the time for two large, almost regular grids, where every placement looks promising.
+// These bound the time for two large, almost regular grids, where every placement looks promising.
 const max_placements_tried = 64
+const max_stitches_screened = 32 << 20
 
 pub data Stitch { x: Int, y: Int }
 
@@ -88,9 +90,16 @@ pub fn find(tile: Grid, target: Grid) -> Overlay? {
   claim if result is some(overlay) { is_near_match(overlay, tile, target) }
 
   var best: Overlay? = none, allowed = allowed_differences(target)
+  var tried = 0, screened = 0
   for placement in likely_placements(tile, target, allowed) {
     invariant are_few(allowed, target)
 
+    if tried == max_placements_tried or screened > max_stitches_screened { break }
+
+    // A check or stripes in several colors have the same outline at many wrong placements.
+    if clashes.rule_out(tile, placement, target, allowed, edit screened) { continue }
+
+    tried += 1
     overlay = lay_over(tile, placement, target)
     if overlay.differences.size <= allowed {
       allowed = overlay.differences.size - 1
@@ -126,7 +135,8 @@ fn allowed_differences(target: Grid) -> Int {
   min(min(stitches / 16, (stitches - background) / 4), max_differences)
 }
 
-// Placements are screened by their outlines, which don't depend on how the colors are paired.
+// Returns the placements whose outlines are close enough, closest first. An outline doesn't depend
+// on how the colors are paired.
 fn likely_placements(tile: Grid, target: Grid, allowed: Int) -> List<Placement> {
   // A wrong stitch changes the outline there, to its left and above it.
   limit = 3 * allowed
@@ -143,7 +153,7 @@ fn likely_placements(tile: Grid, target: Grid, allowed: Int) -> List<Placement> 
   }
 
   found.sort_by_int(((distance, _)) => distance)
-  found.first_items(max_placements_tried).map(((_, placement)) => placement)
+  found.map(((_, placement)) => placement)
 }
 
 fn lay_over(tile: Grid, placement: Placement, target: Grid) -> Overlay {

@@ -53,6 +53,17 @@ pub spec fn turns_into(tile: Grid, how: Transformation, other: Grid) -> Bool {
     }
 }
 
+// Returns the color at (x, y) once the tile is placed and repeated.
+pub inline fn Placement.stitch(self, tile: Grid, x: Size, y: Size) -> Color {
+  claim result == color_at(tile, self, x, y)
+
+  column = (x + @left) % tile.width
+  row = (y + @up) % tile.height
+  source_x = if @mirror.flips_x { tile.width - 1 - column } else { column }
+  source_y = if @mirror.flips_y { tile.height - 1 - row } else { row }
+  tile.rows[source_y][source_x]
+}
+
 // Returns the placed tile, repeated to fill the given size.
 pub fn Placement.lay(self, tile: Grid, width: Side, height: Side) -> Grid {
   claim result.width == width and result.height == height
@@ -60,13 +71,7 @@ pub fn Placement.lay(self, tile: Grid, width: Side, height: Side) -> Grid {
     every x in 0..width { result.rows[y][x] == color_at(tile, self, x, y) }
   }
 
-  Grid.filled_by(width, height, (x, y) => {
-    column = (x + @left) % tile.width
-    row = (y + @up) % tile.height
-    source_x = if @mirror.flips_x { tile.width - 1 - column } else { column }
-    source_y = if @mirror.flips_y { tile.height - 1 - row } else { row }
-    tile.rows[source_y][source_x]
-  })
+  Grid.filled_by(width, height, (x, y) => @stitch(tile, x, y))
 }
 
 pub fn Transformation.turns(self, tile: Grid, other: Grid) -> Bool {
