@@ -161,3 +161,17 @@ test "moderators who keep deciding are shown every pair in the end" (batch: Batc
     expect decided.int_at("items.size") == 14 * 13 / 2
   })
 }
+
+test "two shifts of one motif are shown to the moderators, though each looks cut off" {
+  with_server(() => {
+    ann = sign_up("ann")
+    shifted_left = upload(ann, ".X.XX\n.....\n.X.XX\n.....\n.X.XX")
+    shifted_up = upload(ann, ".....\nX.X.X\n.....\nX.X.X\nX.X.X")
+    expect shifted_left.int_at("tile.height") == 2 and shifted_up.int_at("tile.width") == 2
+
+    queue = settled_queue()
+    expect queue.int_at("items.size") == 1 and queue.json_at("items.0.differences") == "[]"
+    expect queue.json_at("items.0.from.tile.rows") == `[".X.XX",".....",".X.XX",".....",".X.XX"]`
+    expect queue.json_at("items.0.to.tile.rows") == `[".....","X.X.X",".....","X.X.X","X.X.X"]`
+  })
+}
