@@ -1,6 +1,10 @@
+import random
 import tasks
 import server/scenarios { Reply, day, kill, move_clock, power_loss, start, wait }
+import ./grid { Grid }
+import ./samples { Sample, repeated }
 import ./scenes { admin, flawed_star, settled_queue, sign_up, slip_at, star, upload, with_server }
+import ./transformation { Mirror, Placement }
 
 with scenarios
 
@@ -174,4 +178,31 @@ test "two shifts of one motif are shown to the moderators, though each looks cut
     expect queue.json_at("items.0.from.tile.rows") == `[".X.XX",".....",".X.XX",".....",".X.XX"]`
     expect queue.json_at("items.0.to.tile.rows") == `[".....","X.X.X",".....","X.X.X","X.X.X"]`
   })
+}
+
+// A copy of `repeat` that's mirrored, shifted or not, and repeated once or twice in each direction.
+fn draw_copy(repeat: Grid, edit rng: random.Rng) -> Analysis {
+  placement = Placement {
+    mirror: rng.choice(Mirror.all) else panic("there's a choice"),
+    left: rng.below(2) * rng.below(repeat.width),
+    up: rng.below(2) * rng.below(repeat.height),
+  }
+
+  chart =
+    placement.lay(repeat, repeat.width * (1 + rng.below(2)), repeat.height * (1 + rng.below(2)))
+  file = chart.standard_lines().join("\n")
+  analysis.analyze(file).analysis catch _ { panic("the file is valid") }
+}
+
+test "two exact copies always share a family or are a near match" (sample: Sample, seed: u64) {
+  var rng = random.new(seed)
+
+  // Most of these look like the sample, cut off.
+  (width, height) = (2 * sample.width + rng.below(3), 2 * sample.height + rng.below(3))
+  copies = List.filled_by(8, _ => draw_copy(repeated(sample.grid(), width, height), edit rng))
+  for a in copies {
+    for b in copies {
+      expect a.family_id == b.family_id or compare("a", a, "b", b) is not none
+    }
+  }
 }
