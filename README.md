@@ -56,7 +56,10 @@ mirror it, shift it left and up with the stitches wrapping around, and then repl
 Two charts are a **near match** if one's tile, transformed and repeated, covers the other's tile (or
 the whole chart, if that tile is too small) with few stitches wrong. That's at most 1 in 16 of the
 stitches, 1 in 4 of those that aren't the commonest color, and 16 in all. `differences` lists them,
-counting from 0 at the top left. The search runs in the background, and takes about a quarter of a
+counting from 0 at the top left. Failing that, a chart that looks cut off is read as whole repeats,
+and compared with one whose repeat is then the same size.
+
+The search runs in the background, and takes about a quarter of a
 second for a new chart among 1,500. It pairs the colors greedily, so it can miss a pair that has over
 half of the differences allowed. Its work on a pair is limited, so it can also miss two large charts
 that are nearly the same at hundreds of placements.
@@ -106,6 +109,7 @@ The server library limits a member's photos to 1 GiB. No test here reaches that.
 - That every family that fits is on exactly one page, even while others are being added.
 - That the search finds the near matches. It's compared with trying every placement of two-color
   tiles, and with planted mistakes in random tiles and in checks of up to eight colors.
+- That exact copies which look cut off, and so are in different families, are found as a near match.
 - That a pair of charts is still compared after a crash, when they're uploaded at the same time, and
   when the clock has stepped back, and that a search which has stopped at ten goes on to the end.
 - Access to each route, requests at the same time, crashes and disk faults, and the largest inputs.

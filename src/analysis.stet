@@ -10,6 +10,19 @@ import ./transformation { Transformation, turns_into }
 // `to_family` turns `tile` into the family's tile.
 pub data Analysis { drawing: Drawing, tile: Grid, family_id: Text, to_family: Transformation }
 
+// The tile that a chart has if nothing is cut off. `X..X..X` may be meant as one whole repeat.
+pub fn Analysis.uncut_tile(self) -> Grid {
+  chart = @drawing.grid
+  chart.corner(
+    if chart.width % @tile.width == 0 { @tile.width } else { chart.width },
+    if chart.height % @tile.height == 0 { @tile.height } else { chart.height },
+  )
+}
+
+pub fn Analysis.is_cut_off(self) -> Bool {
+  @drawing.grid.width % @tile.width != 0 or @drawing.grid.height % @tile.height != 0
+}
+
 // Whether each part was worked out from the one before it, starting with this file.
 pub spec fn is_analysis_of(analysis: Analysis, file: [u8]) -> Bool {
   opaque

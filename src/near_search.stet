@@ -95,18 +95,20 @@ fn save(edit state: State, edit tx: Tx, search: Search, progress: Progress) {
   }
 }
 
-spec fn lies_over(chart: Analysis, overlay: Overlay, other: Analysis) -> Bool {
-  is_near_match(overlay, chart.tile, other.tile)
-    or is_near_match(overlay, chart.tile, other.drawing.grid)
+spec fn lies_over(chart: Analysis, near: NearMatch, other: Analysis) -> Bool {
+  if near.is_uncut {
+    is_near_match(near.overlay, chart.uncut_tile(), other.uncut_tile())
+  } else {
+    is_near_match(near.overlay, chart.tile, other.tile)
+      or is_near_match(near.overlay, chart.tile, other.drawing.grid)
+  }
 }
 
 // It tries both ways round, so it doesn't matter which chart came first.
 fn compare(a_id: Str, a: Analysis, b_id: Str, b: Analysis) -> NearMatch? {
   claim if result is some(near) {
-    (near.tile_chart_id == a_id and near.target_chart_id == b_id and lies_over(a, near.overlay, b))
-      or (near.tile_chart_id == b_id
-        and near.target_chart_id == a_id
-        and lies_over(b, near.overlay, a))
+    (near.tile_chart_id == a_id and near.target_chart_id == b_id and lies_over(a, near, b))
+      or (near.tile_chart_id == b_id and near.target_chart_id == a_id and lies_over(b, near, a))
   }
 
   families = family_pair(a.family_id, b.family_id)
@@ -114,11 +116,20 @@ fn compare(a_id: Str, a: Analysis, b_id: Str, b: Analysis) -> NearMatch? {
     return NearMatch { families, tile_chart_id: b_id, target_chart_id: a_id, overlay }
   }
 
+  if lay_tile(a, over: b) is some(overlay) {
+    return NearMatch { families, tile_chart_id: a_id, target_chart_id: b_id, overlay }
+  }
+
+  // Two copies of a motif have different tiles if either only looks cut off.
+  if not (a.is_cut_off() or b.is_cut_off()) { return none }
+  (tile, target) = (b.uncut_tile(), a.uncut_tile())
+  if tile.width != target.width or tile.height != target.height { return none }
   NearMatch {
     families,
-    tile_chart_id: a_id,
-    target_chart_id: b_id,
-    overlay: try lay_tile(a, over: b),
+    tile_chart_id: b_id,
+    target_chart_id: a_id,
+    overlay: try overlay.find(tile, target),
+    is_uncut: true,
   }
 }
 

@@ -68,6 +68,7 @@ pub data NearMatch {
   target_chart_id: Text,
   overlay: Overlay,
   review: Review? = none,
+  is_uncut: Bool = false,  // whether the overlay is of the two charts' uncut tiles
 } where families.0 < families.1
 
 pub fn NearMatch.verdict(self) -> Verdict { @review?.verdict else :pending }
