@@ -1,6 +1,6 @@
 import tasks
 import server/scenarios { Reply, TestClient, anonymous, day, power_loss, start, wait }
-import ./scenes { post_form, sign_up, upload, with_server }
+import ./scenes { picture, post_form, sign_up, upload, with_server }
 
 with scenarios
 
@@ -148,5 +148,35 @@ test "a chart states how its tile becomes its family's" {
     expect other.json_at("to_family")
       == `{"mirror_left_right":true,"mirror_top_bottom":false,`
         + `"shift_left":1,"shift_up":1,"colors":{"-":".","w":"X","b":"O"}}`
+  })
+}
+
+test "a form with a file that wouldn't be kept is refused" {
+  with_server(() => {
+    ann = sign_up("ann")
+    other: multipart.Part = each(
+      :file("photo", "mitten.png", "image/png", picture),
+      :file("notes", "notes.txt", "text/plain", "From my grandmother"),
+      :file("chart", "b.txt", "text/plain", "X.."),
+    )
+    var parts: List<multipart.Part> = [
+      :field("title", "a"),
+      :file("chart", "a.txt", "text/plain", "X."),
+    ]
+    parts.insert(each(1, 2), other)
+    expect post_form(ann, parts).status() == 400 and ann.get("/charts").json_at("items") == "[]"
+  })
+}
+
+test "a browser's file input that was left empty isn't a file" {
+  with_server(() => {
+    parts = [
+      (`name="title"`, "a"),
+      (`name="chart"; filename="a.txt"`, "X."),
+      (`name="photo"; filename=""`, ""),
+    ].map(((name, value)) => "--edge\r\ncontent-disposition: form-data; {name}\r\n\r\n{value}\r\n")
+
+    ann = sign_up("ann").with_header("content-type", "multipart/form-data; boundary=edge")
+    expect ann.call_with_bytes("POST", "/charts", parts.join("") + "--edge--\r\n").status() == 201
   })
 }
