@@ -75,6 +75,10 @@ fn download_original(_: Anyone, request: Request, id: Str) -> Response {
 }
 
 fn original_in(form: multipart.Form) -> Original {
+  // No file is accepted and then dropped.
+  claim if succeeds { form.files.size == 1 and result.bytes == form.files[0].content }
+  claim if succeeds { result.file_name == form.files[0].header.client_file_name }
+
   file = form.file("chart") else fail error.bad_request("send the chart as a file named chart")
   if file.content.size > max_file_bytes { fail error.new(413, "a chart can have at most 512 KiB") }
   name = FileName.of(file.header.client_file_name)
