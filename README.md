@@ -30,7 +30,7 @@ It listens on `HOST` and `PORT` (127.0.0.1:8080), and keeps its data in the fold
 | | `GET /charts/:id/original` | The file, as it was uploaded |
 | | `GET /charts/:id/photos` | Its photos. Add `/:photo_id` for the picture |
 | | `GET /healthz` | Whether the server is up |
-| Member | `POST /charts` | A multipart form with the file `chart`, a `title` and optional `notes` |
+| Member | `POST /charts` | A multipart form with the file `chart`, a `title` and optional `notes`. Any other file is refused |
 | | `POST /charts/:id/photos` | The body is a JPEG, PNG, WebP or GIF, for the member's own chart |
 | | `DELETE /charts/:id/photos/:photo_id` | Their own photo, or for a moderator, anyone's |
 | | `POST /logout`, `DELETE /me` | A member who leaves keeps their charts, photos and credit |
@@ -69,12 +69,14 @@ undecided. It goes on as moderators decide them, and until then isn't counted in
 
 ## How sure it is
 
-The proofs are about calls that return, and take the store's tables on trust. They start from the
-grid that's read from a file, and stop before a response is written.
+The proofs are about calls that return, and take the store's tables on trust. They leave out how a
+form and a grid are read, and stop before a response is written.
 
 **Proved**
 - No route or job changes or removes a saved chart or family. That includes a chart's file, its
   credit and which family it's in. A chart is credited to the id and name of the member who uploads it.
+- A form is accepted only if it has just one file, whose name and bytes are taken unchanged. Passing
+  them on to be saved is only tested.
 - A chart's tile, transformation and family id are saved with the file that they were worked out
   from. The claim is on `State.add_chart`, which is the only way for another module to save a chart.
 - Repeating a chart's tile gives back every stitch, and no narrower or shorter tile would do.
@@ -104,7 +106,7 @@ grid that's read from a file, and stop before a response is written.
 The server library limits a member's photos to 1 GiB. No test here reaches that.
 
 **Only tested**
-- Reading a file as a grid, taking the file from its form, and hashing a standard tile to its id.
+- Reading a file as a grid, and hashing a standard tile to its id.
 - All that responses show, including lists and downloads.
 - That every family that fits is on exactly one page, even while others are being added.
 - That the search finds the near matches. It's compared with trying every placement of two-color

@@ -76,15 +76,25 @@ fn download_original(_: Anyone, request: Request, id: Str) -> Response {
 
 fn original_in(form: multipart.Form) -> Original {
   // No file is accepted and then dropped.
-  claim if succeeds { form.files.size == 1 and result.bytes == form.files[0].content }
+  claim if succeeds {
+    form.files.size == 1 and result.bytes == form.files[0].content
+  }
+
   claim if succeeds { result.file_name == form.files[0].header.client_file_name }
 
-  file = form.file("chart") else fail error.bad_request("send the chart as a file named chart")
+  if form.files.size > 1 {
+    fail error.bad_request("send only the chart as a file. Notes are text, and photos come after")
+  }
+
+  [file] = form.files else fail no_chart()
+  if file.header.field_name != "chart" { fail no_chart() }
   if file.content.size > max_file_bytes { fail error.new(413, "a chart can have at most 512 KiB") }
   name = FileName.of(file.header.client_file_name)
   file_name = error.check_field("chart", name, "must have a file name of 1 to 255 bytes")
   Original { file_name, bytes: file.content }
 }
+
+fn no_chart() -> error.Error { error.bad_request("send the chart as a file named chart") }
 
 fn refusal(problem: chart_text.Problem) -> error.Error {
   reason: error.Sentence = match problem {

@@ -24,6 +24,8 @@ test "an upload needs a title and a file, each within its limit" {
     file: multipart.Part = :file("chart", "a.txt", "text/plain", "X.")
     (long_title, long_notes) = ("ä".repeat(201), "ä".repeat(10_001))
     expect post_form(ann, [:field("title", "a")]).status() == 400
+    expect post_form(ann, [:field("title", "a"), :file("photo", "a", "text/plain", "X.")]).status()
+      == 400
     expect post_form(ann, [file]).text_at("field") == "title"
     expect post_form(ann, [file, :field("title", long_title)]).text_at("field") == "title"
     expect post_form(ann, [file, :field("title", "a"), :field("notes", long_notes)]).status() == 400
