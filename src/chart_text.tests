@@ -62,3 +62,14 @@ test "a grid that's written to a file is read back, stitch for stitch" (sample: 
   expect drawing.grid.lines(drawing.symbols) == sample.grid().lines(shown)
   expect Set.of(drawing.symbols).size == drawing.symbols.size
 }
+
+// Returns how many colors a file is read with, or none if it's refused.
+fn colors_in(file: Str) -> Int? {
+  drawing = parse(file) catch _ { return none }
+  drawing.symbols.size
+}
+
+test "a chart in two colors is never read with a third that nobody can see" {
+  file = each("⬜⬛⬜\u{fe0f}⬛", "X.X\u{200d}.", "X X\u{a0}")
+  expect (colors_in(file) else 2) == 2
+}
