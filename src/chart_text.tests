@@ -73,3 +73,33 @@ test "a chart in two colors is never read with a third that nobody can see" {
   file = each("⬜⬛⬜\u{fe0f}⬛", "X.X\u{200d}.", "X X\u{a0}")
   expect (colors_in(file) else 2) == 2
 }
+
+fn chars_where(wanted: fn(Char) -> Bool) -> List<Char> {
+  var found = List<Char>()
+  for number in 0..0x110000 {
+    if Char.of(u32(number)) is some(c) and wanted(c) { found.push(c) }
+  }
+
+  found
+}
+
+test "no invisible character, and no other kind of space, splits a color" {
+  for invisible in chars_where(c => unicode.is_default_ignorable(c)) {
+    for (before, after) in [("X", ""), ("", "X"), (" ", ""), ("⬜", ""), ("a", "\u{308}")] {
+      (plain, marked) = ("{before}{after}", "{before}{invisible}{after}")
+      for file in ["{plain}.\n.{marked}", "{marked}.\n.{plain}"] {
+        expect (colors_in(file) else 2) == 2
+      }
+    }
+  }
+
+  for space in chars_where(c => c.is_space()) { expect (colors_in("X \nX{space}") else 2) == 2 }
+}
+
+const england = "🏴\u{e0067}\u{e0062}\u{e0065}\u{e006e}\u{e0067}\u{e007f}"
+const scotland = "🏴\u{e0067}\u{e0062}\u{e0073}\u{e0063}\u{e0074}\u{e007f}"
+
+test "a symbol that's always spelled the same way may have invisible parts" {
+  expect colors_in("⬜\u{fe0f}⬛\u{fe0f}⬜\u{fe0f}") == 2 and colors_in("X\u{a0}\u{a0}") == 2
+  expect colors_in("👩\u{200d}🎨👩🎨") == 3 and colors_in("{england}{scotland}🏴") == 3
+}
