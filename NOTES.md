@@ -40,5 +40,6 @@
 - A chart's title and notes can't be edited. A title has 1 to 200 characters, and notes up to 10,000.
 - Anyone can join. A name is free again once its member leaves, so a credit also has the member's id.
 - A character is what a person sees as one, so "ä" is one color however it's encoded. Tabs and
-  invisible characters are refused.
+  invisible stitches are refused. So is a chart with two symbols that differ only by an invisible
+  character, or that are two kinds of space.
 - Charts are listed newest first, a family's charts and near matches oldest first, and families by id.

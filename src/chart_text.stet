@@ -8,13 +8,14 @@ const max_symbol_bytes = 64
 // `symbols` has the character for each color, in order of first appearance.
 pub data Drawing { symbols: List<Text>, grid: Grid }
 
-// Lines are counted from 1, as an editor shows them.
+// Lines and stitches are counted from 1, as an editor shows them.
 pub type Problem =
   | not_utf8
   | empty
   | too_large
   | too_many_colors
   | unprintable(line: Int)
+  | lookalike(line: Int, stitch: Int)
   | uneven(line: Int, stitches: Int, expected: Int)
 
 pub fn parse(file: [u8]) -> Drawing {
@@ -47,6 +48,11 @@ fn parse_row(line: Str, number: Int, edit colors: Map<Text, Color>) -> List<Colo
     if not is_printable(stitch) { fail Problem.unprintable(line: number) }
     symbol = unicode.nfc(stitch)
     if not colors.has(symbol) {
+      // Whether they're meant as one color or two, a wrong guess would misfile the chart for good.
+      if colors.any((known, _) => visible_part(known) == visible_part(symbol)) {
+        fail Problem.lookalike(line: number, stitch: row.size + 1)
+      }
+
       colors[symbol] = Color.of(colors.size) else fail Problem.too_many_colors
     }
 
@@ -60,4 +66,19 @@ fn is_printable(stitch: Str) -> Bool {
   stitch.size <= max_symbol_bytes
     and not stitch.chars.any(c => c.is_unsafe_to_print())
     and not stitch.chars.all(c => unicode.is_default_ignorable(c))
+}
+
+// Any kind of space looks like a plain one. The tags after a black flag say whose flag it is.
+fn visible_part(symbol: Str) -> Text {
+  var visible = ""
+  for c in symbol.chars {
+    names_flag = symbol.starts_with("🏴") and c is '\u{e0020}'..='\u{e007f}'
+    if c.is_space() {
+      visible.push(' ')
+    } else if names_flag or not unicode.is_default_ignorable(c) {
+      visible.push_char(c)
+    }
+  }
+
+  unicode.nfc(visible)
 }

@@ -103,6 +103,8 @@ fn refusal(problem: chart_text.Problem) -> error.Error {
     :too_large => "a chart can have at most {max_side} rows of {max_side} stitches"
     :too_many_colors => "a chart can have at most {max_colors} colors"
     :unprintable(line) => "line {line} has a tab, or another character that can't be a stitch"
+    :lookalike(line, stitch) =>
+      "stitch {stitch} of line {line} looks like an earlier color, but is typed differently"
     :uneven(line, stitches, expected) =>
       "line {line} is {stitches} stitches wide, but the first row is {expected}"
   }

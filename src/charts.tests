@@ -54,6 +54,10 @@ test "each other fault in a file is named, and nothing is saved" {
       (concat(["X".repeat(257)]), "a chart can have at most 256 rows of 256 stitches"),
       (concat([grid.standard_alphabet, "#"]), "a chart can have at most 64 colors"),
       (concat(["X.\nX\t"]), "line 2 has a tab, or another character that can't be a stitch"),
+      (
+        concat(["X  \nXX\u{a0}"]),
+        "stitch 3 of line 2 looks like an earlier color, but is typed differently",
+      ),
     ]
     for (file, message) in faults {
       refused = upload(ann, file)
