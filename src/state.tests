@@ -66,6 +66,17 @@ test "a member's charts are limited in number and in size" {
   expect broken_by("ann", state => add_charts(edit state, 1, 64 << 20)).contains("at most")
 }
 
+fn broken_by_copies(count: Int, chart: Chart) -> Text {
+  broken_by("ann", state => {
+    for i in 0..count { state.charts.insert("b{i}", chart) }
+  })
+}
+
+test "a member's notes count toward their 64 MiB" {
+  expect broken_by_copies(1_700, Chart { ..chart_by("ann"), notes: "🧤".repeat(10_000) })
+    .contains("at most")
+}
+
 test "a family is fixed, and named after its tile" {
   id = chart_by("ann").analysis.family_id
   other = Family { tile: grid_of(".XO") }
