@@ -77,6 +77,35 @@ test "a member's notes count toward their 64 MiB" {
     .contains("at most")
 }
 
+type NameLength = Int where 1 <= it <= 127
+type NotesLength = Int where 0 <= it <= 10_000
+
+test "the quota is on every byte that a member sends" (
+  title: NameLength,
+  notes: NotesLength,
+  file_name: NameLength,
+  is_over: Bool,
+) {
+  // Ann's first chart has the title "Star", and one byte in "star.txt". An "ä" takes two bytes.
+  room = (64 << 20) - 13 - 2 * (title + notes + file_name)
+  chart = Chart {
+    ..chart_by("ann"),
+    title: "ä".repeat(title),
+    notes: "ä".repeat(notes),
+    original: Original {
+      file_name: "ä".repeat(file_name),
+      bytes: List.filled(room + Int(is_over), u8('X')),
+    },
+  }
+
+  expect broken_by_copies(1, chart).contains("at most") == is_over
+}
+
+test "a member can keep 10,000 charts of a whole mitten, each with a page of notes" {
+  expect broken_by_copies(9_999, Chart { ..chart_by("ann", 61 * 70), notes: "a".repeat(2_000) })
+    == ""
+}
+
 test "a family is fixed, and named after its tile" {
   id = chart_by("ann").analysis.family_id
   other = Family { tile: grid_of(".XO") }
