@@ -45,7 +45,7 @@ A list has `items` and `next`. Pass `next` as `from` for the following page, and
 A **chart** is UTF-8 text, with a line for each row and a character for each stitch. A space is a
 color like any other, and every row has the same length. Empty lines before and after are ignored.
 It can have 256 rows of 256 stitches in 64 colors, in 512 KiB, and a photo can have 20 MiB. A member
-can keep 10,000 charts, of 64 MiB in all, and 1 GiB of photos.
+can keep 10,000 charts, of 64 MiB in all with their titles and notes, and 1 GiB of photos.
 
 Its **tile** is the smallest top left corner that repeats to give the whole chart. The edge may cut
 the last repeat short, if two whole ones come before it.

@@ -42,11 +42,17 @@ pub data Chart {
   analysis: Analysis,
 }
 
+// What counts toward its member's quota. A new field won't compile until it's listed here.
+fn Chart.bytes_sent(self) -> Int {
+  Chart { title, notes, original, credit: _, uploaded_at: _, analysis: _ } = self
+  title.size + notes.size + original.file_name.size + original.bytes.size
+}
+
 pub data ChartIndexes { member: store.Index<Text>, family: store.Index<Text> }
 
 pub ChartIndexes is store.Indexes<Text, Chart> {
   fn add_keys(edit self, _id: Text, chart: Chart) {
-    @member.add_amount(chart.credit.member_id, chart.original.bytes.size)
+    @member.add_amount(chart.credit.member_id, chart.bytes_sent())
     @family.add(chart.analysis.family_id)
   }
 }

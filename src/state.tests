@@ -62,8 +62,10 @@ fn add_charts(edit state: State, count: Int, file_size: Size) {
 test "a member's charts are limited in number and in size" {
   expect broken_by("ann", state => add_charts(edit state, 9_999, 1)) == ""
   expect broken_by("ann", state => add_charts(edit state, 10_000, 1)).contains("at most")
-  expect broken_by("ann", state => add_charts(edit state, 1, (64 << 20) - 1)) == ""
-  expect broken_by("ann", state => add_charts(edit state, 1, 64 << 20)).contains("at most")
+
+  // Each chart's title and file name take 12 bytes, and Ann's first file takes one.
+  expect broken_by("ann", state => add_charts(edit state, 1, (64 << 20) - 25)) == ""
+  expect broken_by("ann", state => add_charts(edit state, 1, (64 << 20) - 24)).contains("at most")
 }
 
 fn broken_by_copies(count: Int, chart: Chart) -> Text {
