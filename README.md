@@ -59,10 +59,10 @@ stitches, 1 in 4 of those that aren't the commonest color, and 16 in all. `diffe
 counting from 0 at the top left. Failing that, a chart that looks cut off is read as whole repeats,
 and compared with one whose repeat is then the same size.
 
-The search runs in the background, and takes about a quarter of a
-second for a new chart among 1,500. It pairs the colors greedily, so it can miss a pair that has over
-half of the differences allowed. Its work on a pair is limited, so it can also miss two large charts
-that are nearly the same at hundreds of placements.
+The search runs in the background, and takes about a quarter of a second for a new chart among
+1,500, but up to a second for each pair of the largest. It pairs the colors greedily, so it can miss
+a pair that has over half of the differences allowed. Its work on a pair is limited, so it can also
+miss two charts that are nearly the same at very many placements.
 
 A chart's search takes the earlier charts oldest first, and stops while ten of its near matches are
 undecided. It goes on as moderators decide them, and until then isn't counted in `charts_waiting`.
@@ -79,7 +79,8 @@ form and a grid are read, and stop before a response is written.
   them on to be saved is only tested.
 - A chart's tile, transformation and family id are saved with the file that they were worked out
   from. The claim is on `State.add_chart`, which is the only way for another module to save a chart.
-- Repeating a chart's tile gives back every stitch, and no narrower or shorter tile would do.
+- Repeating a chart's tile gives back every stitch, and no narrower or shorter tile would do,
+  apart from one that's cut off before its second repeat ends.
 - Every tile has a standard tile. The stated transformation gives it exactly, and neither merges nor
   splits a color.
 - Two charts get the same family id if one's repeat can be recolored, mirrored and shifted into the
@@ -93,7 +94,8 @@ form and a grid are read, and stop before a response is written.
   transformation gets wrong, each once, and are within the three limits above. Saving and showing
   that result is only tested.
 - No route or job removes a near match, or changes anything but its review. Only a moderator or an
-  admin changes a review, and it then has their id.
+  admin changes a review, and it then has their id. That it has their name, and the verdict that they
+  sent, is only tested.
 
 **Checked at every change,** which is refused otherwise
 - A new chart's saved transformation gives its family's saved tile, and a family's id is its tile's
@@ -113,5 +115,6 @@ The server library limits a member's photos to 1 GiB. No test here reaches that.
   tiles, and with planted mistakes in random tiles and in checks of up to eight colors.
 - That exact copies which look cut off, and so are in different families, are found as a near match.
 - That a pair of charts is still compared after a crash, when they're uploaded at the same time, and
-  when the clock has stepped back, and that a search which has stopped at ten goes on to the end.
+  when the clock has stepped back.
+- That a search which has stopped at ten undecided near matches goes on to the end.
 - Access to each route, requests at the same time, crashes and disk faults, and the largest inputs.
