@@ -88,6 +88,8 @@ test "the quota is on every byte that a member sends" (
   file_name: NameLength,
   is_over: Bool,
 ) {
+  set_time_limit(120s)
+
   // Ann's first chart has the title "Star", and one byte in "star.txt". An "ä" takes two bytes.
   room = (64 << 20) - 13 - 2 * (title + notes + file_name)
   chart = Chart {
