@@ -30,3 +30,15 @@ test "only an admin appoints and dismisses moderators" {
     expect admin().put("/moderators/nobody", "").status() == 404
   })
 }
+
+test "the only admin can't leave, and can still appoint a moderator" {
+  with_server(() => {
+    (aino, ann_id) = (admin(), id_of(sign_up("ann")))
+    refusal = aino.delete("/me")
+    expect refusal.status() == 409 and refusal.text_at("message").contains("last admin")
+    expect aino.put("/moderators/{ann_id}", "").status() == 204
+
+    // A moderator can't take an admin's place.
+    expect aino.delete("/me").status() == 409
+  })
+}
