@@ -1,4 +1,5 @@
-import server/scenarios { TestClient, day, wait }
+import tasks
+import server/scenarios { TestClient, day, send_sigterm, start, wait }
 import ./scenes { admin, sign_up, upload, with_server }
 
 with scenarios
@@ -40,5 +41,49 @@ test "the only admin can't leave, and can still appoint a moderator" {
 
     // A moderator can't take an admin's place.
     expect aino.delete("/me").status() == 409
+  })
+}
+
+// This is how README.md says to make another admin.
+fn add_admin(name: Str) -> TestClient {
+  send_sigterm()
+  start(["ADMIN_NAME={name}", "ADMIN_PASSWORD={name} password"])
+  scenes.log_in(name)
+}
+
+test "when two admins leave at once, one of them stays" {
+  with_server(() => {
+    admins = [admin(), add_admin("eero")]
+    statuses = simulate(only: [], () => tasks.map_index(2, i => admins[i].delete("/me").status()))
+    expect statuses.sorted() == [204, 409]
+    for i, status in statuses {
+      expect admins[i].get("/near-matches").status() == if status == 409 { 200 } else { 401 }
+    }
+  })
+}
+
+// The first two are admins.
+type Person = Int where 0 <= it < 3
+type Step = leave(Person) | appoint(by: Person, whom: Person) | dismiss(by: Person, whom: Person)
+
+test "whoever leaves or changes a role, someone can still appoint a moderator" (steps: [Step; 6]) {
+  set_time_limit(120s)
+  with_server(() => {
+    people = [admin(), add_admin("eero"), sign_up("ann")]
+    ids = people.map(person => id_of(person))
+    candidate = "/moderators/{id_of(sign_up("bo"))}"
+    everyone_leaves: List<Step> = [:leave(0), :leave(1), :leave(2)]
+    for step in steps[..] + everyone_leaves {
+      _ = match step {
+        :leave(who) => people[who].delete("/me")
+        :appoint(by, whom) => people[by].put("/moderators/{ids[whom]}", "")
+        :dismiss(by, whom) => people[by].delete("/moderators/{ids[whom]}")
+      }
+
+      expect people.any(person => person.put(candidate, "").status() == 204)
+    }
+
+    // Nobody else was kept from leaving.
+    expect people.map(person => person.put(candidate, "").status()).sorted() == [204, 401, 401]
   })
 }
