@@ -15,8 +15,6 @@
 - **Should anyone be able to join?** They can, 600 an hour from one address, each with a full quota,
   and nobody can ban a member. So one person can fill the store for good, or bury the moderators'
   queue. The alternative is invitations, or letting an admin close an account and take down its charts.
-- **May the last admin leave?** Yes, and then nobody can appoint a moderator until the server is
-  started with a new `ADMIN_NAME`. The alternative is to refuse.
 - **Should a photo keep its record of where it was taken?** It does, since it's kept as it was sent.
   Photos are public, so that can show a member's home. The alternative is to show a copy without it.
 
@@ -39,6 +37,7 @@
 9. The search skips a pair of charts only if they share a family, their families were suggested
    already, or neither's tile fits in the other chart. It may put a pair off, under the next rule.
 10. An upload adds at most ten near matches, and each further one takes a moderator's decision.
+11. The library's last admin can't leave, even if two admins try at once.
 
 ## Other rules
 - An upload that's sent again under its `idempotency-key` isn't saved twice. It gets 409, and not

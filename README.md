@@ -12,6 +12,12 @@ fit their stitch count, and moderators review near matches. NOTES.md has the ope
 It listens on `HOST` and `PORT` (127.0.0.1:8080), and keeps its data in the folder `DATA` (data/).
 `HOSTS` lists the public names that it answers to. The admin is created at the first start.
 
+To make a second admin, restart it on the same data with another `ADMIN_NAME` and `ADMIN_PASSWORD`.
+The name has to be one that no member has, and that no admin has had. An admin may leave while
+another remains, and the last one gets 409 `last_admin`.
+
+To try it:
+
     TOKEN=$(curl -s 127.0.0.1:8080/join --json '{"name": "ann", "password": "a long password"}' |
       sed 's/.*"token":"\([^"]*\)".*/\1/')
     printf '#...#...#\n##..##..#\n' > border.txt

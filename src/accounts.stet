@@ -3,6 +3,8 @@ import error
 import server/account
 import server/http { Anyone, NoLimit, Request, Response, SignedIn, Staff }
 import server/members
+import server/rules
+import server/saved_state { Tx }
 import server/verbs { Verbs }
 import ./state { admin_role, database, moderator_role }
 
@@ -36,7 +38,38 @@ fn log_out(caller: SignedIn<Text>, request: Request) -> Response {
 // stay in the library, with their name.
 fn leave(caller: SignedIn<Text>, request: Request) -> Response {
   password = account.password_if_sent(request)
-  members.delete_account(request, caller, password, database, password_grace: 600s)
+  if not has_just_logged_in(caller) {
+    members.confirm_password(request, caller, password else account.Password(""), database)
+  }
+
+  database.write(request, caller, (_, tx) => {
+    remove_caller(edit tx)
+    http.empty(204)
+  })
+}
+
+fn has_just_logged_in(caller: SignedIn<Text>) -> Bool {
+  now = Clock.now()
+  sessions = database.members().list_sessions(rules.caller(caller))
+  sessions.any(session => session.is_current and now - session.started_at < 10m)
+}
+
+// The check is in the same change as the removal, so two admins can't each count on the other.
+fn remove_caller(edit tx: Tx) {
+  if is_last_admin(tx) {
+    fail error.conflict(
+      "the last admin can't leave, since nobody could then choose the moderators",
+      code: "last_admin",
+    )
+  }
+
+  members.remove_account(edit tx, tx.user_id, members.as_self(), database)
+}
+
+fn is_last_admin(tx: Tx) -> Bool {
+  tx.role >= admin_role
+    and not tx.members.list().items
+      .any(other => other.role >= admin_role and other.id != tx.user_id)
 }
 
 fn appoint(caller: Staff<Text>, request: Request, id: Str) -> Response {

@@ -13,6 +13,20 @@ test "an old session needs the password to delete the account" {
   })
 }
 
+test "only the session that has just logged in can leave without the right password" {
+  with_server(() => {
+    earlier = sign_up("ann")
+    wait(1m)
+    later = scenes.log_in("ann")
+    wait(9m + 30s)
+    for body in ["", `{"password":"bo password"}`] {
+      expect earlier.call("DELETE", "/me", body).text_at("error") == "bad_password"
+    }
+
+    expect later.delete("/me").status() == 204
+  })
+}
+
 fn id_of(member: TestClient) -> Text { upload(member, "X").text_at("credit.member_id") }
 
 test "only an admin appoints and dismisses moderators" {
