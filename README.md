@@ -111,8 +111,6 @@ form and a grid are read, and stop before a response is written.
   most ten that are undecided.
 - Only a chart's uploader adds its photos, and a member's charts are within their quota.
 
-The server library limits a member's photos to 1 GiB. No test here reaches that.
-
 **Only tested**
 - Reading a file as a grid, and hashing a standard tile to its id.
 - All that responses show, including lists and downloads.
@@ -123,4 +121,6 @@ The server library limits a member's photos to 1 GiB. No test here reaches that.
 - That a pair of charts is still compared after a crash, when they're uploaded at the same time, and
   when the clock has stepped back.
 - That a search which has stopped at ten undecided near matches goes on to the end.
+- That a member's photos, over all of their charts, are limited to 1 GiB.
+- That the last admin can't leave.
 - Access to each route, requests at the same time, crashes and disk faults, and the largest inputs.

@@ -10,6 +10,7 @@ import ./paging { Listing, Paging, listing }
 import ./state { Photo, State, database, moderator_role }
 
 const max_photo_bytes = 20 << 20
+pub const max_bytes_per_member = 1 << 30
 
 pub fn add_routes(edit router: http.Router<Text>) {
   router.read("GET /charts/:id/photos", list_photos)

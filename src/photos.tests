@@ -1,4 +1,5 @@
 import server/scenarios { anonymous, day, power_loss, start, wait }
+import ./main
 import ./scenes { admin, picture, photos_path, sign_up, upload, with_server }
 
 with scenarios
@@ -43,5 +44,31 @@ test "its uploader or a moderator can remove a photo" {
     remover = if each(false, true) { admin() } else { ann }
     expect remover.delete(photo).status() == 204
     expect anonymous().get(photo).status() == 404 and remover.delete(photo).status() == 404
+  })
+}
+
+fn serve_with_room_for_three() -> u8 {
+  main.serve(photo_quota: 3 * picture.size) catch _ { return 1 }
+  0
+}
+
+// test/largest.py does the same at full size.
+test "a member's photos share one quota, over all of their charts" {
+  scenarios.run(serve_with_room_for_three, () => {
+    (ann, bea) = (sign_up("ann"), sign_up("bea"))
+    paths = [photos_path(upload(bea, "X.")), photos_path(upload(bea, "X.."))]
+    for i in 0..3 {
+      expect bea.call_with_bytes("POST", paths[i % 2], picture).status() == 201
+    }
+
+    for path in paths {
+      refusal = bea.call_with_bytes("POST", path, picture)
+      expect refusal.status() == 403 and refusal.text_at("error") == "over_quota"
+    }
+
+    expect ann.call_with_bytes("POST", photos_path(upload(ann, "X.")), picture).status() == 201
+    expect bea.delete("{paths[0]}/{bea.get(paths[0]).text_at("items.0.id")}").status() == 204
+    expect bea.call_with_bytes("POST", paths[1], picture).status() == 201
+    expect bea.call_with_bytes("POST", paths[0], picture).status() == 403
   })
 }

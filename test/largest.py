@@ -7,11 +7,15 @@ server's code.
 import json
 import os
 import random
+import struct
 import subprocess
 import time
+import urllib.error
 import urllib.request
+import zlib
 
 SIDE = 256
+PHOTO_BYTES = 20 << 20
 ADMIN = {"name": "aino", "password": "a long admin password"}
 rng = random.Random(1)
 opener = urllib.request.build_opener(urllib.request.ProxyHandler({}))
@@ -26,17 +30,22 @@ def start():
     return server
 
 
-def fetch(path, token=None, body=None, content_type="application/json"):
+def fetch(path, token=None, body=None, content_type="application/json", method=None):
     headers = {"content-type": content_type} if body else {}
     if token:
         headers["authorization"] = f"Bearer {token}"
-    request = urllib.request.Request(os.environ["URL"] + path, body, headers)
+    request = urllib.request.Request(os.environ["URL"] + path, body, headers, method=method)
     with opener.open(request, timeout=60) as reply:
         return reply.read()
 
 
 def call(*args):
     return json.loads(fetch(*args))
+
+
+def join(name):
+    login = json.dumps({"name": name, "password": "a long password"}).encode()
+    return call("/join", None, login)["token"]
 
 
 def file_of(rows):
@@ -94,6 +103,30 @@ def settled_queue(token):
     return queue["items"]
 
 
+def png_chunk(kind, data):
+    return struct.pack(">I", len(data)) + kind + data + struct.pack(">I", zlib.crc32(kind + data))
+
+
+def largest_png():
+    header = png_chunk(b"IHDR", struct.pack(">IIBBBBB", 1, 1, 8, 0, 0, 0, 0))
+    start, end = b"\x89PNG\r\n\x1a\n" + header, png_chunk(b"IEND", b"")
+    return start + png_chunk(b"IDAT", rng.randbytes(PHOTO_BYTES - len(start + end) - 12)) + end
+
+
+def check_photo_quota(photo, ann, anns_photos):
+    bea = join("bea")
+    paths = [f"/charts/{upload(bea, b'X.')['id']}/photos" for _ in range(2)]
+    ids = [call(paths[i % 2], bea, photo, "image/png")["id"] for i in range(51)]
+    try:
+        call(paths[1], bea, photo, "image/png")
+        raise AssertionError("a member kept over 1 GiB of photos")
+    except urllib.error.HTTPError as refusal:
+        assert (refusal.code, json.load(refusal)["error"]) == (403, "over_quota")
+    call(anns_photos, ann, photo, "image/png")
+    fetch(f"{paths[0]}/{ids[0]}", bea, method="DELETE")
+    call(paths[1], bea, photo, "image/png")
+
+
 def main():
     emoji = [chr(0x1F400 + i) for i in range(64)]
     noise = [rng.choices(emoji, k=SIDE) for _ in range(SIDE)]
@@ -111,12 +144,11 @@ def main():
         file_of(flawed_diagonals(emoji, 12)),
         file_of(flawed_diagonals(emoji, 0)),
     ]
-    photo = (b"\x89PNG\r\n\x1a\n\0\0\0\rIHDR").ljust(20 << 20, b"\0")
+    photo = largest_png()
 
     server = start()
     try:
-        login = json.dumps({"name": "ann", "password": "a long password"}).encode()
-        token = call("/join", None, login)["token"]
+        token = join("ann")
         charts = [upload(token, file) for file in files]
         photos = f"/charts/{charts[0]['id']}/photos"
         photo_id = call(photos, token, photo, "image/png")["id"]
@@ -143,6 +175,8 @@ def main():
         assert [len(near["differences"]) for near in queue] == [12, 12]
         for near in queue:
             check_near_match(near)
+
+        check_photo_quota(photo, token, photos)
 
         server.terminate()
         assert server.wait(60) == 0, "the server didn't stop cleanly"
