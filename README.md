@@ -52,9 +52,12 @@ A **chart** is UTF-8 text, with a line for each row and a character for each sti
 color like any other, and every row has the same length. Empty lines before and after are ignored.
 It can have 256 rows of 256 stitches in 64 colors, in 512 KiB, and a photo can have 20 MiB. A member
 can keep 10,000 charts, of 64 MiB in all with their titles and notes, and 1 GiB of photos.
+**These quotas are for each account, and anyone may join, so many accounts can fill the store.**
 
 Its **tile** is the smallest top left corner that repeats to give the whole chart. The edge may cut
-the last repeat short, if two whole ones come before it.
+the last repeat short, if two whole ones come before it. That's a guess, since a file doesn't say
+whether it's cut off. So `X..X..X` is read as `X..` and never as a 7-stitch tile, and its shift
+`XX..X..` is in another family, as is the same chart repeated twice. Those become near matches.
 
 A **family** has one standard tile. Each chart's `to_family` says how its own tile becomes that one:
 mirror it, shift it left and up with the stitches wrapping around, and then replace the `colors`.
