@@ -1,5 +1,7 @@
 // Builds the parts of a photo, each with what should be shown of it.
 import cursor { ByteOrder }
+import sim
+import ./excerpt { Excerpt, Malformed }
 
 pub data Sample { sent: List<u8>, shown: List<u8> }
 
@@ -62,4 +64,16 @@ pub fn bare_tiff(turn: Turn) -> List<u8> {
 pub fn CameraExif.sample(self, wrap: fn([u8]) -> List<u8>) -> Sample {
   turn = @orientation else return hidden(wrap(@tiff()))
   Sample { sent: wrap(@tiff()), shown: wrap(bare_tiff(turn)) }
+}
+
+// Checks what a format's `shown` makes of the file, of its own result, and of the file cut short.
+pub fn Sample.check(
+  self,
+  trailer: [u8],
+  shown: fn([u8]) -> Excerpt fails Malformed | cursor.Error,
+) {
+  expect shown(@sent).bytes(@sent) == @shown
+  expect shown(@shown).bytes(@shown) == @shown
+  end = @sent.size - trailer.size
+  for size in [Sim.below(end), end - 1] { expect shown(@sent[..size]) fails _ }
 }
