@@ -1,5 +1,7 @@
-import server/scenarios { anonymous, day, power_loss, start, wait }
+import server/scenarios { TestClient, anonymous, day, power_loss, start, wait }
 import ./main
+import ./pictures/jpeg_parts { Jpeg }
+import ./pictures/parts { CameraExif, home }
 import ./scenes { admin, picture, photos_path, sign_up, upload, with_server }
 
 with scenarios
@@ -70,5 +72,23 @@ test "a member's photos share one quota, over all of their charts" {
     expect bea.delete("{paths[0]}/{bea.get(paths[0]).text_at("items.0.id")}").status() == 204
     expect bea.call_with_bytes("POST", paths[1], picture).status() == 201
     expect bea.call_with_bytes("POST", paths[0], picture).status() == 403
+  })
+}
+
+// Returns the path of the new photo.
+fn post_photo(member: TestClient, file: [u8]) -> Text {
+  path = photos_path(upload(member, "X."))
+  reply = member.call_with_bytes("POST", path, file)
+  expect reply.status() == 201 and reply.int_at("bytes") == file.size
+  "{path}/{reply.text_at("id")}"
+}
+
+const from_phone = Jpeg { camera: CameraExif { orientation: 6 } }.sample()
+
+test "a visitor sees which way up a photo is, and not where it was taken" {
+  with_server(() => {
+    seen = anonymous().get(post_photo(sign_up("ann"), from_phone.sent)).bytes()
+    expect from_phone.sent.contains(home) and not seen.contains(home)
+    expect seen == from_phone.shown
   })
 }
