@@ -1,7 +1,14 @@
-import server/scenarios { TestClient, anonymous, day, power_loss, start, wait }
+import sim
+import server/scenarios {
+  TestClient, anonymous, count_files_containing, day, power_loss, start, wait,
+}
 import ./main
+import ./older_server
+import ./pictures/gif_parts { Gif }
 import ./pictures/jpeg_parts { Jpeg }
-import ./pictures/parts { CameraExif, home }
+import ./pictures/parts { CameraExif, Sample, home }
+import ./pictures/png_parts { Png }
+import ./pictures/webp_parts { Frame, Webp }
 import ./scenes { admin, picture, photos_path, sign_up, upload, with_server }
 
 with scenarios
@@ -90,5 +97,77 @@ test "a visitor sees which way up a photo is, and not where it was taken" {
     seen = anonymous().get(post_photo(sign_up("ann"), from_phone.sent)).bytes()
     expect from_phone.sent.contains(home) and not seen.contains(home)
     expect seen == from_phone.shown
+  })
+}
+
+type AnyPhoto = jpeg(Jpeg) | png(Png) | webp(Webp) | gif(Gif)
+
+fn AnyPhoto.sample(self) -> Sample {
+  match self {
+    :jpeg(jpeg) => jpeg.sample()
+    :png(png) => png.sample()
+    :webp(webp) => webp.sample()
+    :gif(gif) => gif.sample()
+  }
+}
+
+fn check_shown(photo: AnyPhoto) {
+  with_server(() => {
+    sample = photo.sample()
+    seen = anonymous().get(post_photo(sign_up("ann"), sample.sent)).bytes()
+    expect seen == sample.shown and not seen.contains(home)
+  })
+}
+
+test "a visitor gets all that displays a photo, and nothing else" (photo: AnyPhoto) {
+  check_shown(photo)
+}
+
+test "a progressive JPEG, a transparent PNG and two animations lose just their records" {
+  camera = CameraExif { orientation: none }
+  photos: List<AnyPhoto> = [
+    :jpeg(Jpeg {
+      camera,
+      is_progressive: true,
+      first: [:profile([1, 2]), :known_records],
+      later: [:record(0xfe, []), :scan([3, 4])],
+      trailer: from_phone.sent,
+    }),
+    :png(Png { camera, first: [:transparency, :text] }),
+    :webp(Webp {
+      camera,
+      first: Frame { image: [1] },
+      later: [Frame { image: [2], duration: 40 }],
+    }),
+    :gif(Gif { first: [:looping(0), :comment([1])], later: [:xmp, :frame(40, true, [2])] }),
+  ]
+
+  check_shown(photos[each(0..4)])
+}
+
+test "a photo that's cut short is refused, and isn't kept" {
+  with_server(() => {
+    ann = sign_up("ann")
+    path = post_photo(ann, picture).cut_last('/').0
+    listed = ann.get(path).body
+    refusal = ann.call_with_bytes("POST", path, from_phone.sent[..100])
+    expect refusal.status() == 400 and refusal.text_at("error") == "bad_photo"
+    expect ann.get(path).body == listed and count_files_containing("Kamera1") == 0
+  })
+}
+
+test "photos that an older server saved are shown in the same way, or else can be removed" {
+  scenarios.run(older_server.or_current, () => {
+    ann = sign_up("ann")
+    path = photos_path(upload(ann, "X."))
+    older_server.switch_to("older")
+    files = [from_phone.sent[..], from_phone.sent[..100]]
+    ids = files.map(file => ann.call_with_bytes("POST", path, file).body)
+    older_server.switch_to("current")
+
+    expect anonymous().get("{path}/{ids[0]}").bytes() == from_phone.shown
+    expect anonymous().get("{path}/{ids[1]}").status() == 404
+    expect anonymous().get(path).text_at("items.1.id") == ids[1]
+    expect ann.delete("{path}/{ids[1]}").status() == 204
   })
 }

@@ -3,6 +3,7 @@ import multipart
 import server/scenarios { Reply, TestClient, anonymous, as_user, becomes_true }
 import ./grid { Grid }
 import ./main
+import ./pictures/png_parts
 import ./samples
 
 pub fn with_server(scene: fn()) {
@@ -46,7 +47,7 @@ pub fn settled_queue() -> Reply {
   moderator.get("/near-matches?limit=200")
 }
 
-// The start of a PNG, which is all that the server looks at.
-pub const picture: List<u8> = concat([[0x89], "PNG\r\n\u{1a}\n", [0, 0, 0, 13], "IHDR", [0; 17]])
+// A PNG with nothing to remove.
+pub const picture: List<u8> = concat([png_parts.start, png_parts.one_pixel, png_parts.end])
 
 pub fn photos_path(chart: Reply) -> Text { "/charts/{chart.text_at("id")}/photos" }
