@@ -9,3 +9,6 @@ limits src/main.stet
   // `delete_account` would let the last admin leave, which src/accounts.stet refuses.
   nobody may use members.delete_account
   only src/accounts may use members.remove_account
+  // A stored photo may say where it was taken, so one module reads it, and leaves that out.
+  nobody may use attachments.show, attachments.send
+  only src/shown_photo may use blobs.read

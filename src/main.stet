@@ -2,6 +2,7 @@
 // enforces those about stored data at every change.
 
 import cores
+import semaphore
 import settings
 import system
 import server/attachments
@@ -16,6 +17,7 @@ import ./families
 import ./near_matches
 import ./near_search
 import ./photos
+import ./shown_photo { Readers, max_readers }
 import ./state { admin_role, database, moderator_role }
 
 fn add_routes(edit router: http.Router<Text>) {
@@ -49,7 +51,8 @@ pub fn serve(photo_quota: Size) {
   // Check the settings first, since opening the data may upgrade it, and that can't be undone.
   http_config.validate(host)
   files = attachments.Options { max_bytes_per_owner: photo_quota }
-  with saved_state.Store = database.open(saved_state.Options { files }) {
+  with saved_state.Store = database.open(saved_state.Options { files }),
+      Readers = semaphore.Semaphore.new(max_readers) {
     members.add_admin_from_env("ADMIN_NAME", "ADMIN_PASSWORD", database, admin_role)
     cores.each(config.core_count(port), _ => {
       http.serve(

@@ -7,6 +7,7 @@ import server/rules
 import server/saved_state { Tx }
 import server/verbs { Verbs }
 import ./paging { Listing, Paging, listing }
+import ./shown_photo
 import ./state { Photo, State, database, moderator_role }
 
 const max_photo_bytes = 20 << 20
@@ -16,7 +17,7 @@ pub fn add_routes(edit router: http.Router<Text>) {
   router.read("GET /charts/:id/photos", list_photos)
   router.stream("GET /charts/:id/photos/:photo_id", show_photo)
   router.write("DELETE /charts/:id/photos/:photo_id", remove_photo)
-  router.with(http.Options { max_body: max_photo_bytes, stream_body: true }, group => {
+  router.with(http.Options { max_body: max_photo_bytes }, group => {
     group.write_stream("POST /charts/:id/photos", add_photo)
   })
 }
@@ -37,7 +38,7 @@ fn list_photos(_: Anyone, request: Request, id: Str, paging: Paging) -> Listing<
 
 fn show_photo(_: Anyone, edit out: http.Stream, request: Request, id: Str, photo_id: Str) {
   photo = database.read(request, state => error.found(state.photos.get((id, photo_id))))
-  attachments.show(request, database.upload_folder(), photo.file, photo.media_type, edit out)
+  shown_photo.send(request, photo_id, photo, edit out)
 }
 
 fn check_is_uploader(state: State, tx: Tx, chart_id: Str) {
@@ -46,7 +47,14 @@ fn check_is_uploader(state: State, tx: Tx, chart_id: Str) {
   }
 }
 
-fn add_photo(caller: SignedIn<Text>, edit out: http.Stream, request: Request, id: Str) {
+fn add_photo(
+  caller: SignedIn<Text>,
+  edit out: http.Stream,
+  request: Request,
+  id: Str,
+  body: http.Body,
+) {
+  can_show = shown_photo.can_show(request, body.bytes)
   attachments.receive_only(
     [:jpeg, :png, :webp, :gif],
     request,
@@ -60,6 +68,12 @@ fn add_photo(caller: SignedIn<Text>, edit out: http.Stream, request: Request, id
       tx.user_id
     },
     (state, tx, file, file_type) => {
+      // This waits until here so that another member's chart gets 403, and another kind of
+      // file 415.
+      if not can_show {
+        fail error.bad_request("the photo is cut short or damaged", code: "bad_photo")
+      }
+
       (photo_id, photo) = (tx.new_id(), Photo { file, media_type: file_type.media_type })
       state.photos.insert((id, photo_id), photo)
       Created(photo_view(photo_id, photo)).respond()

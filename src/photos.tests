@@ -1,4 +1,5 @@
 import sim
+import tasks
 import server/scenarios {
   TestClient, anonymous, count_files_containing, day, power_loss, start, wait,
 }
@@ -169,5 +170,52 @@ test "photos that an older server saved are shown in the same way, or else can b
     expect anonymous().get("{path}/{ids[1]}").status() == 404
     expect anonymous().get(path).text_at("items.1.id") == ids[1]
     expect ann.delete("{path}/{ids[1]}").status() == 204
+  })
+}
+
+test "a photo that's sent again under its key is saved once" {
+  with_server(() => {
+    ann = sign_up("ann")
+    (path, retrying) = (photos_path(upload(ann, "X.")), ann.with_header("idempotency-key", "once"))
+    id = retrying.call_with_bytes("POST", path, from_phone.sent).text_at("id")
+    expect retrying.call_with_bytes("POST", path, from_phone.sent).text_at("id") == id
+    expect retrying.call_with_bytes("POST", path, picture).text_at("error") == "key_reused"
+    expect ann.get(path).int_at("items.size") == 1
+  })
+}
+
+test "a browser can check its copy and resume a download, however many pieces a photo has" {
+  later = List.filled_by(each(2, 3_000), i => {
+    if i % 2 == 0 { jpeg_parts.Part.record(0xfe, []) } else { :scan([1]) }
+  })
+
+  sample = Jpeg { camera: CameraExif { orientation: 6 }, later }.sample()
+  with_server(() => {
+    ann = sign_up("ann")
+    path = post_photo(ann, sample.sent)
+    whole = anonymous().get(path)
+    expect whole.bytes() == sample.shown and whole.header("content-type") == "image/jpeg"
+    expect whole.header("cache-control") == "no-cache" and whole.header("accept-ranges") == "bytes"
+
+    resuming = anonymous().with_header("if-range", whole.header("etag"))
+    rest = resuming.with_header("range", "bytes=30-").get(path)
+    expect rest.status() == 206 and rest.bytes() == sample.shown[30..]
+    expect resuming.with_header("range", "bytes={sample.shown.size}-").get(path).status() == 416
+    expect anonymous().with_header("if-match", `"another"`).get(path).status() == 412
+
+    returning = anonymous().with_header("if-none-match", whole.header("etag"))
+    expect returning.get(path).status() == 304
+    expect ann.delete(path).status() == 204 and returning.get(path).status() == 404
+  })
+}
+
+test "a dozen visitors at once each get the photo that they asked for" {
+  with_server(() => {
+    ann = sign_up("ann")
+    paths = [post_photo(ann, from_phone.sent), post_photo(ann, picture)]
+    replies = simulate(only: [], () => tasks.map_index(12, i => anonymous().get(paths[i % 2])))
+    for i, reply in replies {
+      expect reply.bytes() == if i % 2 == 0 { from_phone.shown } else { picture }
+    }
   })
 }
