@@ -113,6 +113,14 @@ def largest_png():
     return start + png_chunk(b"IDAT", rng.randbytes(PHOTO_BYTES - len(start + end) - 12)) + end
 
 
+def check_photo_in_most_pieces(token, photos):
+    start = b"\xff\xd8\xff\xc0\0\x0b" + bytes(9) + b"\xff\xda\0\x08" + bytes(6)
+    table, unused_marker, end = b"\xff\xdb\0\2", b"\xff\x01", b"\xff\xd9"
+    count = (PHOTO_BYTES - len(start + end)) // len(table + unused_marker)
+    photo = call(photos, token, start + (table + unused_marker) * count + end, "image/jpeg")
+    assert fetch(f"{photos}/{photo['id']}") == start + table * count + end
+
+
 def check_photo_quota(photo, ann, anns_photos):
     bea = join("bea")
     paths = [f"/charts/{upload(bea, b'X.')['id']}/photos" for _ in range(2)]
@@ -176,6 +184,7 @@ def main():
         for near in queue:
             check_near_match(near)
 
+        check_photo_in_most_pieces(token, photos)
         check_photo_quota(photo, token, photos)
 
         server.terminate()

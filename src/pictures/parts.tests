@@ -66,7 +66,8 @@ pub fn CameraExif.sample(self, wrap: fn([u8]) -> List<u8>) -> Sample {
   Sample { sent: wrap(@tiff()), shown: wrap(bare_tiff(turn)) }
 }
 
-// Checks what a format's `shown` makes of the file, of its own result, and of the file cut short.
+// Checks what a format's `shown` makes of the file, of its own result, and of the file when it's
+// cut short or damaged.
 pub fn Sample.check(
   self,
   trailer: [u8],
@@ -76,4 +77,12 @@ pub fn Sample.check(
   expect shown(@shown).bytes(@shown) == @shown
   end = @sent.size - trailer.size
   for size in [Sim.below(end), end - 1] { expect shown(@sent[..size]) fails _ }
+
+  // A damaged file may be refused. If it isn't, what's shown has nothing more to remove.
+  for _ in 0..20 {
+    var damaged = copy @sent
+    damaged[Sim.below(end)] = u8(Sim.below(256))
+    once = shown(damaged).bytes(damaged) catch _ { continue }
+    expect shown(once).bytes(once) == once
+  }
 }
