@@ -1,8 +1,9 @@
 # Notes
 
 ## Open questions
-- **Should a photo keep its record of where it was taken?** It does, since it's kept as it was sent.
-  Photos are public, so that can show a member's home. The alternative is to show a copy without it.
+- **Should a photo's hidden records be erased from the disk too?** They aren't. No route gives them
+  out, but whoever can read the data folder or a backup can read them. The alternative is to store
+  only what's shown, and to rewrite the old photos, which couldn't be undone.
 
 ## Rules that must always hold
 1. My file downloads exactly as I sent it, with my name on it, however many copies there are, and
@@ -24,6 +25,9 @@
    already, or neither's tile fits in the other chart. It may put a pair off, under the next rule.
 10. An upload adds at most ten near matches, and each further one takes a moderator's decision.
 11. The library's last admin can't leave, even if two admins try at once.
+12. Nobody can read from the library where my photo was taken, and it looks just as it did when I
+    sent it.
+13. A member keeps at most 1 GiB of photos, over all of their charts.
 
 ## Other rules
 - A repeat that the chart's edge cuts off counts after two whole ones. The file alone can't settle
@@ -31,8 +35,12 @@
 - A moderator's yes links two families as variants, and never merges them.
 - A quarter turn isn't the same motif.
 - Anyone may join, up to 600 an hour from one address, and nobody can ban a member.
-- An upload that's sent again under its `idempotency-key` isn't saved twice. It gets 409, and not
-  the first response.
+- An upload that's sent again under its `idempotency-key` isn't saved twice. A chart gets 409,
+  and a photo gets the first response.
+- A photo with no image data, or with stray bytes between its parts, counts as damaged. Exif data that
+  can't be read is just left out.
+- A photo's background color and pixel density are kept, since they can change how it looks. Its
+  orientation is taken from Exif, and never from XMP.
 - A pair of families is suggested once, whatever is decided. Any moderator can change a decision,
   and only the latest is kept.
 - A chart's title and notes can't be edited. A title has 1 to 200 characters, and notes up to 10,000.

@@ -76,6 +76,21 @@ miss two charts that are nearly the same at very many placements.
 A chart's search takes the earlier charts oldest first, and stops while ten of its near matches are
 undecided. It goes on as moderators decide them, and until then isn't counted in `charts_waiting`.
 
+## Photos
+
+A photo is shown with only what displays it: its image data, unchanged, its color profile,
+transparency and animation, and which way up it is. Everything else is left out, including other Exif
+data such as a GPS position, XMP, IPTC, comments, text, thumbnails, parts of an unknown kind, and
+whatever follows the picture's end. Image data and color profiles aren't decoded, so anything that's
+been put inside those stays.
+
+A photo whose parts can't be told apart, as when it's cut short, gets 400 `bad_photo`. If an earlier
+version saved such a photo, it's still listed and can be removed, but its picture gets 404.
+
+`bytes` and the quota count a photo **as it was sent**. It's stored that way too, so keep the data
+folder and its backups private. The server reads a whole photo to find its parts, and does that for
+four at a time, so allow 80 MiB of memory for it.
+
 ## How sure it is
 
 The proofs are about calls that return, and take the store's tables on trust. They leave out how a
@@ -124,6 +139,8 @@ form and a grid are read, and stop before a response is written.
 - That a pair of charts is still compared after a crash, when they're uploaded at the same time, and
   when the clock has stepped back.
 - That a search which has stopped at ten undecided near matches goes on to the end.
+- That a photo is shown with all that displays it and nothing else. Photos in the four formats are
+  drawn from every kind of part, and compared byte for byte.
 - That a member's photos, over all of their charts, are limited to 1 GiB.
 - That the last admin can't leave.
 - Access to each route, requests at the same time, crashes and disk faults, and the largest inputs.
