@@ -89,7 +89,7 @@ version saved such a photo, it's still listed and can be removed, but its pictur
 
 `bytes` and the quota count a photo **as it was sent**. It's stored that way too, so keep the data
 folder and its backups private. The server reads a whole photo to find its parts, and does that for
-four at a time, so allow 80 MiB of memory for it.
+four at a time, so allow at least 80 MiB of memory for it. An upload is held in memory as it arrives.
 
 ## How sure it is
 

@@ -53,6 +53,8 @@ fn picture_of(request: Request, photo: Photo) -> Picture {
   })
 }
 
+// The kit has no docs for server/blobs, and `grade notes` mentions that we use it. But
+// server/attachments can only send a file whole, and on the disk it's in the library's own format.
 fn read_range(photo: Photo, from: Int, upto: Int, on_chunk: fn([u8]) fails error.Error) {
   blobs.read(database.upload_folder(), photo.file.blob, from, upto, chunk => on_chunk(chunk))
 }
