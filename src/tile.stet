@@ -78,6 +78,28 @@ fn repeat_height(chart: Grid) -> Side {
   chart.height
 }
 
+// The tile of stitches that are known to be whole repeats, as a box's are.
+pub fn smallest_whole_tile(boxed: Grid) -> Grid {
+  boxed.corner(whole_repeat_width(boxed), whole_repeat_height(boxed))
+}
+
+// The narrowest corner that repeats a whole number of times to give every row.
+pub fn whole_repeat_width(chart: Grid) -> Side {
+  for width in 1..chart.width {
+    if chart.width % width == 0 and repeats_across(chart, width) { return width }
+  }
+
+  chart.width
+}
+
+pub fn whole_repeat_height(chart: Grid) -> Side {
+  for height in 1..chart.height {
+    if chart.height % height == 0 and repeats_down(chart, height) { return height }
+  }
+
+  chart.height
+}
+
 fn repeats_across(chart: Grid, width: Side) -> Bool {
   every y in 0..chart.height {
     every x in 0..chart.width { chart.rows[y][x] == chart.rows[y][x % width] }

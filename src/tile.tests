@@ -26,3 +26,20 @@ test "more repeats, whole or cut off, give the same tile" (sample: Sample, extra
   expect sample.width % tile.width == 0 and sample.height % tile.height == 0
   expect smallest_tile(longer) == tile and repeated(tile, longer.width, longer.height) == longer
 }
+
+fn whole_tile_of(rows: Str) -> Text { shown(smallest_whole_tile(grid_of(rows))) }
+
+expect whole_tile_of(".") == "."
+expect whole_tile_of(".X.X/X.X./.X.X/X.X.") == ".X/X."
+expect whole_tile_of(".X.X.X.X.X.X/..X..X..X..X") == ".X.X.X/..X..X"
+
+// Whole repeats are never read as cut off.
+expect whole_tile_of(".XX.XX.") == ".XX.XX."
+expect whole_tile_of("./X/./X/.") == "./X/./X/."
+expect whole_tile_of(".X.X./.X.X.") == ".X.X."
+
+test "any number of whole repeats gives the tile that two of them give" (sample: Sample) {
+  twice = repeated(sample.grid(), 2 * sample.width, 2 * sample.height)
+  boxed = repeated(sample.grid(), each(1, 2, 3) * sample.width, each(1, 2, 3) * sample.height)
+  expect smallest_whole_tile(boxed) == smallest_tile(twice)
+}
