@@ -2,10 +2,15 @@
 import random
 import ./chart_text
 import ./grid { Color, Grid, Side }
+import ./repeat_box { RepeatBox }
 
 // Rows are separated by "/".
 pub fn grid_of(rows: Str) -> Grid {
   chart_text.parse(rows.replace("/", "\n")).grid catch _ { panic("the test's grid is valid") }
+}
+
+pub fn box_of(text: Str) -> RepeatBox {
+  repeat_box.parse(text) else panic("the test's box is valid")
 }
 
 pub fn shown(grid: Grid) -> Text { grid.standard_lines().join("/") }

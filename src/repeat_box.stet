@@ -1,0 +1,42 @@
+// The box around a chart's repeat. The stitches outside it are knitted once.
+import json { Json }
+import ./grid { Grid, Side, max_side }
+import ./tile { whole_repeat_height, whole_repeat_width }
+
+pub type Offset = Int where 0 <= it < max_side
+
+// It's counted from 0 at the chart's top left.
+pub data RepeatBox is Json { left: Offset, top: Offset, width: Side, height: Side }
+
+// Reads `left,top,width,height`.
+pub fn parse(text: Str) -> RepeatBox? {
+  [left, top, width, height] = text.split(',').list() else return none
+  RepeatBox {
+    left: try Offset.of(try left.to_u64()),
+    top: try Offset.of(try top.to_u64()),
+    width: try Side.of(try width.to_u64()),
+    height: try Side.of(try height.to_u64()),
+  }
+}
+
+pub fn RepeatBox.fits_in(self, chart: Grid) -> Bool {
+  @left + @width <= chart.width and @top + @height <= chart.height
+}
+
+pub fn RepeatBox.stitches_in(self, chart: Grid) -> Grid {
+  require @fits_in(chart)
+
+  Grid.filled_by(@width, @height, (x, y) => chart.rows[@top + y][@left + x])
+}
+
+// How many columns or rows a layout adds at a time.
+pub data Step is Json { across: Side, down: Side }
+
+// The borders beside the box are repeated along with it, so a step can be larger than the tile.
+pub fn RepeatBox.step_in(self, chart: Grid) -> Step {
+  require @fits_in(chart)
+
+  columns = RepeatBox { ..self, top: 0, height: chart.height }.stitches_in(chart)
+  rows = RepeatBox { ..self, left: 0, width: chart.width }.stitches_in(chart)
+  Step { across: whole_repeat_width(columns), down: whole_repeat_height(rows) }
+}
