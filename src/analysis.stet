@@ -1,14 +1,24 @@
-// All that's worked out from a chart's file. It depends on nothing but the file.
+// All that's worked out from a chart's file and its box. It depends on nothing but those.
 import ./chart_text { Drawing }
 import ./grid { Grid }
 import ./motif
 import ./pattern { move_for, unmoved }
+import ./repeat_box { RepeatBox, Step }
 import ./repeats { is_drawn_from }
-import ./tile { is_smallest_tile, smallest_tile }
+import ./tile { is_smallest_tile, smallest_tile, smallest_whole_tile }
 import ./transformation { Transformation, turns_into }
 
+// The step is saved so that a list of charts doesn't have to read their stitches.
+pub data Marked { box: RepeatBox, step: Step }
+
 // `to_family` turns `tile` into the family's tile.
-pub data Analysis { drawing: Drawing, tile: Grid, family_id: Text, to_family: Transformation }
+pub data Analysis {
+  drawing: Drawing,
+  marked: Marked? = none,
+  tile: Grid,
+  family_id: Text,
+  to_family: Transformation,
+}
 
 // The tile that a chart has if nothing is cut off. `X..X..X` may be meant as one whole repeat.
 pub fn Analysis.uncut_tile(self) -> Grid {
@@ -47,19 +57,28 @@ pub type AnalyzedFile {
 }
   claim is_analysis_of(@analysis, @bytes)
 
-pub fn analyze(file: [u8]) -> AnalyzedFile uses nothing {
-  claim succeeds == (chart_text.parse(file) succeeds)
-  claim if succeeds { result.bytes == file }
+pub data BoxOutsideChart {}
+
+pub fn analyze(file: [u8], box: RepeatBox? = none) -> AnalyzedFile uses nothing {
+  claim succeeds
+    == (chart_text.parse(file) returns drawing and (box?.fits_in(drawing.grid) else true))
+  claim if succeeds { result.bytes == file and result.analysis.marked?.box == box }
   claim if succeeds {
     turns_into(result.analysis.tile, result.analysis.to_family, result.family_tile)
   }
 
   drawing = chart_text.parse(file)
-  tile = smallest_tile(drawing.grid)
+  (marked, tile) = find_repeat(drawing.grid, box)
   motif.Motif { standard_tile, transformation } = motif.identify(tile)
   family_id = motif.family_id(standard_tile)
-  analysis = Analysis { drawing, tile, family_id, to_family: transformation }
+  analysis = Analysis { drawing, marked, tile, family_id, to_family: transformation }
   AnalyzedFile { bytes: file, analysis, family_tile: standard_tile }
+}
+
+fn find_repeat(chart: Grid, sent_box: RepeatBox?) -> (Marked?, Grid) {
+  box = sent_box else return (none, smallest_tile(chart))
+  if not box.fits_in(chart) { fail BoxOutsideChart {} }
+  (Marked { box, step: box.step_in(chart) }, smallest_whole_tile(box.stitches_in(chart)))
 }
 
 // The library's main promise. If one chart's repeat can be recolored, mirrored and shifted into

@@ -4,11 +4,12 @@ import json { Json }
 import multipart
 import server/http { Anyone, Created, Request, Response, SignedIn }
 import server/verbs { Verbs }
-import ./analysis { Analysis, analyze }
+import ./analysis { Analysis, BoxOutsideChart, analyze }
 import ./chart_text
 import ./grid { max_colors, max_side, standard_symbols }
 import ./near_search
 import ./paging { Listing, Paging, listing }
+import ./repeat_box { RepeatBox }
 import ./state { Chart, FileName, Notes, Original, Title, Upload, database }
 import ./views { TileView, TransformationView, tile_view, transformation_view }
 
@@ -19,7 +20,7 @@ pub fn add_routes(edit router: http.Router<Text>) {
   router.read("GET /charts/:id", show_chart)
   router.read("GET /charts/:id/original", download_original)
 
-  // The form also has a title and notes.
+  // The form also has a title, notes and a box.
   router.with(http.Options { max_body: max_file_bytes + 65_536 }, group => {
     group.write("POST /charts", add_chart)
   })
@@ -27,7 +28,7 @@ pub fn add_routes(edit router: http.Router<Text>) {
 
 pub data CreditView is Json { member_id: Text, name: Text }
 
-pub data ChartView is Json {
+pub data ChartView {
   id: Text,
   title: Text,
   notes: Text,
@@ -36,13 +37,16 @@ pub data ChartView is Json {
   file_name: Text,
   width: Int,
   height: Int,
+  repeat: RepeatBox?,
   tile: TileView,
   family_id: Text,
   to_family: TransformationView,
 }
 
+pub ChartView is Json { writes_null = true }
+
 pub fn chart_view(id: Str, chart: Chart) -> ChartView {
-  Analysis { drawing, tile, family_id, to_family } = chart.analysis
+  Analysis { drawing, marked, tile, family_id, to_family } = chart.analysis
   ChartView {
     id,
     title: chart.title,
@@ -52,6 +56,7 @@ pub fn chart_view(id: Str, chart: Chart) -> ChartView {
     file_name: chart.original.file_name,
     width: drawing.grid.width,
     height: drawing.grid.height,
+    repeat: marked?.box,
     tile: tile_view(tile, drawing.symbols),
     family_id,
     to_family: transformation_view(to_family, drawing.symbols, standard_symbols),
@@ -96,6 +101,21 @@ fn original_in(form: multipart.Form) -> Original {
 
 fn no_chart() -> error.Error { error.bad_request("send the chart as a file named chart") }
 
+fn box_in(form: multipart.Form) -> RepeatBox? {
+  match form.fields.get_all("repeat") {
+    [] | [""] => none
+    [sent] => repeat_box.parse(sent) else fail bad_repeat()
+    else => fail bad_repeat()
+  }
+}
+
+fn bad_repeat() -> error.Error {
+  error.bad_request(
+    "repeat must be left,top,width,height, for a box of one or more stitches inside the chart",
+    code: "bad_repeat",
+  )
+}
+
 fn refusal(problem: chart_text.Problem) -> error.Error {
   reason: error.Sentence = match problem {
     :not_utf8 => "the chart isn't UTF-8 text"
@@ -117,7 +137,15 @@ fn add_chart(caller: SignedIn<Text>, request: Request, form: multipart.Form) -> 
   title = error.check_field("title", Title.of(sent_title), "must have 1 to 200 characters")
   notes = error.check_field("notes", Notes.of(sent_notes), "can have at most 10,000 characters")
   Original { file_name, bytes } = original_in(form)
-  file = request.compute(() => analyze(bytes) catch problem { fail refusal(problem) })
+  box = box_in(form)
+  file = request.compute(() => {
+    analyze(bytes, box) catch e {
+      match e {
+        chart_text.Problem(problem) => fail refusal(problem)
+        BoxOutsideChart(_) => fail bad_repeat()
+      }
+    }
+  })
 
   database.write(request, caller, (state, tx) => {
     id = tx.new_id()

@@ -1,6 +1,6 @@
 import tasks
 import server/scenarios { Reply, TestClient, anonymous, day, power_loss, start, wait }
-import ./scenes { picture, post_form, sign_up, upload, with_server }
+import ./scenes { edged_sawtooth, picture, post_form, sign_up, upload, upload_rows, with_server }
 
 with scenarios
 
@@ -184,5 +184,71 @@ test "a browser's file input that was left empty isn't a file" {
 
     ann = sign_up("ann").with_header("content-type", "multipart/form-data; boundary=edge")
     expect ann.call_with_bytes("POST", "/charts", parts.join("") + "--edge--\r\n").status() == 201
+  })
+}
+
+test "a marked chart's tile and family come from its box" {
+  with_server(() => {
+    anns = upload_rows(sign_up("ann"), "X.../XX..")
+    beas = upload_rows(sign_up("bea"), edged_sawtooth, "1,0,8,2")
+    expect anns.json_at("repeat") == "null"
+    expect beas.json_at("repeat") == `{"left":1,"top":0,"width":8,"height":2}`
+    expect beas.json_at("tile.rows") == `["X...","XX.."]`
+    expect beas.text_at("family_id") == anns.text_at("family_id")
+    expect beas.json_at("to_family") == anns.json_at("to_family")
+    expect not beas.json_at("to_family.colors").contains("o")
+
+    power_loss()
+    start([])
+    expect anonymous().get("/charts/{beas.text_at("id")}").body == beas.body
+    expect original_of(beas).body == "oX...X...o\noXX..XX..o"
+
+    families = anonymous().get("/families?stitches=60")
+    expect families.int_at("items.size") == 1
+    expect families.text_at("items.0.id") == beas.text_at("family_id")
+    expect families.int_at("items.0.chart_count") == 2 and families.int_at("items.0.repeats") == 15
+  })
+}
+
+test "a box is never read as cut off" {
+  with_server(() => {
+    ann = sign_up("ann")
+    marked = upload_rows(ann, ".X.X./X.X.X", "0,0,5,2")
+    family = marked.text_at("family_id")
+    expect marked.json_at("tile") == `{"width":5,"height":2,"rows":[".X.X.","X.X.X"]}`
+    expect upload_rows(ann, ".X.X..X.X./X.X.XX.X.X").text_at("family_id") == family
+    expect anonymous().get("/families?stitches=55").text_at("items.0.id") == family
+    expect anonymous().get("/families?stitches=56").json_at("items") == "[]"
+
+    unmarked = upload_rows(ann, ".X.X./X.X.X")
+    expect unmarked.json_at("tile") == `{"width":2,"height":2,"rows":[".X","X."]}`
+    expect unmarked.text_at("family_id") != family
+    expect upload_rows(ann, "X..X..X", "0,0,7,1").text_at("family_id")
+      == upload_rows(ann, "XX..X..").text_at("family_id")
+  })
+}
+
+test "a bad box is refused, and nothing is saved" {
+  with_server(() => {
+    bea = sign_up("bea")
+    unmarked = upload_rows(bea, edged_sawtooth, "")
+    expect unmarked.status() == 201 and unmarked.json_at("repeat") == "null"
+    expect unmarked.int_at("tile.width") == 10
+
+    (charts, families) = (bea.get("/charts").body, bea.get("/families").body)
+    var replies = ["1,0,10,2", "1,1,8,2", "1,0,0,2", "-1,0,4,2", "1,0,8", " "].map(
+      box => upload_rows(bea, edged_sawtooth, box)
+    )
+    replies.push(post_form(bea, [
+      :field("title", "a"),
+      :field("repeat", ""),
+      :field("repeat", "0,0,1,1"),
+      :file("chart", "a.txt", "text/plain", "X."),
+    ]))
+    for reply in replies {
+      expect reply.status() == 400 and reply.text_at("error") == "bad_repeat"
+    }
+
+    expect bea.get("/charts").body == charts and bea.get("/families").body == families
   })
 }

@@ -1,5 +1,6 @@
 // Grids for the tests.
 import random
+import ./analysis { Analysis, analyze }
 import ./chart_text
 import ./grid { Color, Grid, Side }
 import ./repeat_box { RepeatBox }
@@ -25,6 +26,25 @@ pub type SampleSide = Int where 1 <= it <= 6
 pub type SampleColors = Int where 2 <= it <= 4
 
 pub fn Sample.grid(self) -> Grid { random_grid(@width, @height, @colors, @seed) }
+
+// A generated border, of up to three stitches on each side.
+pub data Frame { left: Thickness, right: Thickness, top: Thickness, bottom: Thickness, seed: u64 }
+pub type Thickness = Int where 0 <= it <= 3
+
+// Returns the framed chart, and the box that holds `inside`. The frame has colors of its own too.
+pub fn Frame.around(self, inside: Grid) -> (Grid, RepeatBox) {
+  var chart = random_grid(@left + inside.width + @right, @top + inside.height + @bottom, 6, @seed)
+  for y, row in inside.rows {
+    for x, color in row { chart.rows[@top + y][@left + x] = color }
+  }
+
+  (chart, RepeatBox { left: @left, top: @top, width: inside.width, height: inside.height })
+}
+
+pub fn analysis_for(chart: Grid, box: RepeatBox? = none) -> Analysis {
+  file = chart.standard_lines().join("\n")
+  analyze(file, box).analysis catch _ { panic("the test's chart is valid") }
+}
 
 pub fn random_grid(width: Side, height: Side, colors: Int, seed: u64) -> Grid {
   var rng = random.new(seed)

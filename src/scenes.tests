@@ -30,6 +30,19 @@ pub fn upload(client: TestClient, file: [u8]) -> Reply {
   post_form(client, [:field("title", "Tähti"), :file("chart", "tähti.txt", "text/plain", file)])
 }
 
+// Rows are separated by "/".
+pub fn upload_rows(client: TestClient, rows: Str, repeat: Str? = none) -> Reply {
+  var parts: List<multipart.Part> = [
+    :field("title", "Tähti"),
+    :file("chart", "tähti.txt", "text/plain", rows.replace("/", "\n")),
+  ]
+  if repeat is some(box) { parts.push(:field("repeat", box)) }
+  post_form(client, parts)
+}
+
+// Two repeats of `X.../XX..`, with an edge stitch on each side.
+pub const edged_sawtooth = "oX...X...o/oXX..XX..o"
+
 pub const star = "...X....\n..XXX...\n.XX.XX..\nXX...XX.\n.XX.XX..\n..XXX...\n...X....\n........\n"
 pub const flawed_star: Text = star.replace("XX...XX.", "XX.X.XX.")
 
