@@ -20,9 +20,14 @@ pub data Analysis {
   to_family: Transformation,
 }
 
+// For families and near matches, a marked box is the whole chart.
+pub fn Analysis.compared_grid(self) -> Grid {
+  if @marked is some(marked) { marked.box.stitches_in(@drawing.grid) } else { @drawing.grid }
+}
+
 // The tile that a chart has if nothing is cut off. `X..X..X` may be meant as one whole repeat.
 pub fn Analysis.uncut_tile(self) -> Grid {
-  chart = @drawing.grid
+  chart = @compared_grid()
   chart.corner(
     if chart.width % @tile.width == 0 { @tile.width } else { chart.width },
     if chart.height % @tile.height == 0 { @tile.height } else { chart.height },
@@ -30,7 +35,8 @@ pub fn Analysis.uncut_tile(self) -> Grid {
 }
 
 pub fn Analysis.is_cut_off(self) -> Bool {
-  @drawing.grid.width % @tile.width != 0 or @drawing.grid.height % @tile.height != 0
+  @marked is none
+    and (@drawing.grid.width % @tile.width != 0 or @drawing.grid.height % @tile.height != 0)
 }
 
 // Whether each part was worked out from the one before it, starting with this file.

@@ -34,7 +34,7 @@ fn near_match_view(state: State, id: Str, near: NearMatch) -> NearMatchView {
   from = state.charts.get(near.tile_chart_id) else panic("a chart is never removed")
   to = state.charts.get(near.target_chart_id) else panic("a chart is never removed")
   uncut = if near.is_uncut { some(from.analysis.uncut_tile()) } else { none }
-  compared = to.analysis.drawing.grid.corner(near.overlay.width, near.overlay.height)
+  compared = to.analysis.compared_grid().corner(near.overlay.width, near.overlay.height)
   NearMatchView {
     id,
     from: side_view(near.tile_chart_id, from, uncut else from.analysis.tile),

@@ -100,7 +100,7 @@ spec fn lies_over(chart: Analysis, near: NearMatch, other: Analysis) -> Bool {
     is_near_match(near.overlay, chart.uncut_tile(), other.uncut_tile())
   } else {
     is_near_match(near.overlay, chart.tile, other.tile)
-      or is_near_match(near.overlay, chart.tile, other.drawing.grid)
+      or is_near_match(near.overlay, chart.tile, other.compared_grid())
   }
 }
 
@@ -137,6 +137,6 @@ fn compare(a_id: Str, a: Analysis, b_id: Str, b: Analysis) -> NearMatch? {
 // would move the edge of a cut-off repeat into the middle.
 fn lay_tile(chart: Analysis, over: Analysis) -> Overlay? {
   if chart.tile.fits_in(over.tile) { return overlay.find(chart.tile, over.tile) }
-  if chart.tile.fits_in(over.drawing.grid) { return overlay.find(chart.tile, over.drawing.grid) }
-  none
+  whole = over.compared_grid()
+  if chart.tile.fits_in(whole) { overlay.find(chart.tile, whole) } else { none }
 }
