@@ -3,7 +3,7 @@ import ./chart_text { Drawing }
 import ./grid { Grid }
 import ./motif
 import ./pattern { move_for, unmoved }
-import ./repeat_box { RepeatBox, Step }
+import ./repeat_box { Edges, RepeatBox, Step }
 import ./repeats { is_drawn_from }
 import ./tile { is_smallest_tile, smallest_tile, smallest_whole_tile }
 import ./transformation { Transformation, turns_into }
@@ -18,6 +18,25 @@ pub data Analysis {
   tile: Grid,
   family_id: Text,
   to_family: Transformation,
+}
+
+// For edges, steps and layouts, an unmarked chart's box is all of its whole repeats.
+pub fn Analysis.box(self) -> RepeatBox {
+  if @marked is some(marked) { return marked.box }
+  chart = @drawing.grid
+  RepeatBox {
+    left: 0,
+    top: 0,
+    width: chart.width - chart.width % @tile.width,
+    height: chart.height - chart.height % @tile.height,
+  }
+}
+
+pub fn Analysis.edges(self) -> Edges { @box().edges_in(@drawing.grid) }
+
+// An unmarked chart's tile gives its edges too, so they never make its step larger.
+pub fn Analysis.step(self) -> Step {
+  @marked?.step else Step { across: @tile.width, down: @tile.height }
 }
 
 // For families and near matches, a marked box is the whole chart.

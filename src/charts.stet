@@ -9,7 +9,7 @@ import ./chart_text
 import ./grid { max_colors, max_side, standard_symbols }
 import ./near_search
 import ./paging { Listing, Paging, listing }
-import ./repeat_box { RepeatBox }
+import ./repeat_box { Edges, RepeatBox, Step }
 import ./state { Chart, FileName, Notes, Original, Title, Upload, database }
 import ./views { TileView, TransformationView, tile_view, transformation_view }
 
@@ -38,6 +38,8 @@ pub data ChartView {
   width: Int,
   height: Int,
   repeat: RepeatBox?,
+  edges: Edges,
+  step: Step,
   tile: TileView,
   family_id: Text,
   to_family: TransformationView,
@@ -57,6 +59,8 @@ pub fn chart_view(id: Str, chart: Chart) -> ChartView {
     width: drawing.grid.width,
     height: drawing.grid.height,
     repeat: marked?.box,
+    edges: chart.analysis.edges(),
+    step: chart.analysis.step(),
     tile: tile_view(tile, drawing.symbols),
     family_id,
     to_family: transformation_view(to_family, drawing.symbols, standard_symbols),

@@ -252,3 +252,21 @@ test "a bad box is refused, and nothing is saved" {
     expect bea.get("/charts").body == charts and bea.get("/families").body == families
   })
 }
+
+test "a chart shows its edges and its step" {
+  with_server(() => {
+    ann = sign_up("ann")
+    edged = upload_rows(ann, edged_sawtooth, "1,0,8,2")
+    expect edged.json_at("edges") == `{"left":1,"right":1,"top":0,"bottom":0}`
+    expect edged.json_at("step") == `{"across":4,"down":2}`
+
+    bordered = upload_rows(ann, "--=--=/X.X.X./.X.X.X", "0,1,6,2")
+    expect bordered.json_at("tile.rows") == `["X.",".X"]`
+    expect bordered.json_at("edges") == `{"left":0,"right":0,"top":1,"bottom":0}`
+    expect bordered.json_at("step") == `{"across":6,"down":2}`
+
+    cut_off = upload_rows(ann, "X..X..X./......../X..X..X./......../X..X..X.")
+    expect cut_off.json_at("edges") == `{"left":0,"right":2,"top":0,"bottom":1}`
+    expect cut_off.json_at("step") == `{"across":3,"down":2}`
+  })
+}

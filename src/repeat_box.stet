@@ -29,6 +29,20 @@ pub fn RepeatBox.stitches_in(self, chart: Grid) -> Grid {
   Grid.filled_by(@width, @height, (x, y) => chart.rows[@top + y][@left + x])
 }
 
+// How many stitches or rows lie outside a box.
+pub data Edges is Json { left: Size, right: Size, top: Size, bottom: Size }
+
+pub fn RepeatBox.edges_in(self, chart: Grid) -> Edges {
+  require @fits_in(chart)
+
+  Edges {
+    left: @left,
+    right: chart.width - @left - @width,
+    top: @top,
+    bottom: chart.height - @top - @height,
+  }
+}
+
 // How many columns or rows a layout adds at a time.
 pub data Step is Json { across: Side, down: Side }
 
