@@ -10,7 +10,7 @@ import ./grid { max_colors, max_side, standard_symbols }
 import ./near_search
 import ./paging { Listing, Paging, listing }
 import ./repeat_box { Edges, RepeatBox, Step }
-import ./state { Chart, FileName, Notes, Original, Title, Upload, database }
+import ./state { Chart, Credit, FileName, Notes, Original, Title, Upload, database }
 import ./views { TileView, TransformationView, tile_view, transformation_view }
 
 const max_file_bytes = 512 << 10
@@ -27,6 +27,10 @@ pub fn add_routes(edit router: http.Router<Text>) {
 }
 
 pub data CreditView is Json { member_id: Text, name: Text }
+
+pub fn credit_view(credit: Credit) -> CreditView {
+  CreditView { member_id: credit.member_id, name: credit.name }
+}
 
 pub data ChartView {
   id: Text,
@@ -53,7 +57,7 @@ pub fn chart_view(id: Str, chart: Chart) -> ChartView {
     id,
     title: chart.title,
     notes: chart.notes,
-    credit: CreditView { member_id: chart.credit.member_id, name: chart.credit.name },
+    credit: credit_view(chart.credit),
     uploaded_at: chart.uploaded_at,
     file_name: chart.original.file_name,
     width: drawing.grid.width,
