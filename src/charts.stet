@@ -7,8 +7,9 @@ import server/verbs { Verbs }
 import ./analysis { Analysis, BoxOutsideChart, analyze }
 import ./chart_text
 import ./grid { max_colors, max_side, standard_symbols }
+import ./layout { Count, Knit, fits_stitches }
 import ./near_search
-import ./paging { Listing, Paging, listing }
+import ./paging { Listing, PageSize, listing, usual_page_size }
 import ./repeat_box { Edges, RepeatBox, Step }
 import ./state { Chart, Credit, FileName, Notes, Original, Title, Upload, database }
 import ./views { TileView, TransformationView, tile_view, transformation_view }
@@ -71,10 +72,25 @@ pub fn chart_view(id: Str, chart: Chart) -> ChartView {
   }
 }
 
-fn list_charts(_: Anyone, request: Request, paging: Paging) -> Listing<ChartView> {
+data Search is http.Query {
+  stitches: Count? = none,
+  knit: Knit = :flat,
+  from: Text = "",
+  limit: PageSize = usual_page_size,
+}
+
+fn offer(id: Str, chart: Chart, search: Search) -> ChartView? {
+  if search.stitches is some(count) and not fits_stitches(chart.analysis, search.knit, count) {
+    return none
+  }
+
+  chart_view(id, chart)
+}
+
+fn list_charts(_: Anyone, request: Request, search: Search) -> Listing<ChartView> {
   database.read(request, state => {
     newest_first = state.charts.all().reversed()
-    listing(newest_first.page(paging.from, paging.limit, (id, chart) => chart_view(id, chart)))
+    listing(newest_first.page(search.from, search.limit, (id, chart) => offer(id, chart, search)))
   })
 }
 

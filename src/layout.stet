@@ -68,6 +68,10 @@ fn Span.source(self, count: Count, at: Size) -> Int {
   }
 }
 
+pub fn fits_stitches(chart: Analysis, knit: Knit, stitches: Count) -> Bool {
+  columns_of(chart, knit).fits(stitches)
+}
+
 pub fn lay_out(chart: Analysis, knit: Knit, stitches: Count?, rows: Count?) -> Layout uses nothing {
   (across, down) = (columns_of(chart, knit), rows_of(chart))
   width = across.count_for(:stitches, stitches)

@@ -1,4 +1,5 @@
-import server/scenarios { Reply, anonymous }
+import server/scenarios { Reply, TestClient, anonymous }
+import ./samples { Frame, Sample, shown }
 import ./scenes { edged_sawtooth, sign_up, upload_rows, with_server }
 
 with scenarios
@@ -74,4 +75,62 @@ test "an unmarked chart's layout ends with what's cut off" {
     expect rows_at(chart, "stitches=10&rows=2") == "■□□■□□■□□■/■□□■□□■□□■"
     expect rows_at(chart, "knit=round") == "■□□■□□"
   })
+}
+
+// Reads every page of the list.
+fn ids_listed(query: Str) -> List<Text> {
+  var ids = List<Text>(), from = ""
+  loop {
+    page = anonymous().get("/charts?{query}&from={from}")
+    for i in 0..page.int_at("items.size") { ids.push(page.text_at("items.{i}.id")) }
+    if page.json_at("next") == "null" { return ids }
+    from = page.text_at("next")
+  }
+}
+
+test "a visitor finds the charts that fit their stitch count" {
+  with_server(() => {
+    anns = upload_rows(sign_up("ann"), "X.../XX..").text_at("id")
+    beas = upload_rows(sign_up("bea"), edged_sawtooth, "1,0,8,2").text_at("id")
+    cais = upload_rows(sign_up("cai"), "X..X..X").text_at("id")
+    expect ids_listed("stitches=10") == [cais, beas]
+    expect ids_listed("stitches=12") == [anns]
+    expect ids_listed("stitches=2") == []
+    for query in [
+      "stitches=12&knit=round", "stitches=12&knit=round&limit=1", "knit=round", "stitches=",
+    ] {
+      expect ids_listed(query) == [cais, beas, anns]
+    }
+
+    for bad in ["stitches=0", "stitches=513", "stitches=many", "stitches=12&knit=tube"] {
+      expect anonymous().get("/charts?{bad}").status() == 400
+    }
+  })
+}
+
+// A chart with no frame has no box.
+type Library = List<(Sample, Frame?)> where it.size <= 6
+type SmallPage = Int where 1 <= it <= 3
+
+test "the charts listed for a stitch count are those that can be laid out at it" (
+  library: Library,
+  knit: Knit,
+  limit: SmallPage,
+) {
+  set_time_limit(120s)
+  with_server(() => {
+    ann = sign_up("ann")
+    newest_first = library.map(((sample, frame)) => upload_sample(ann, sample, frame)).reversed()
+    for stitches in 1..=12 {
+      query = "stitches={stitches}&knit={knit}"
+      fitting = newest_first.filter(chart => layout_of(chart, query).status() == 200)
+      expect ids_listed("{query}&limit={limit}") == fitting.map(chart => chart.text_at("id"))
+    }
+  })
+}
+
+fn upload_sample(member: TestClient, sample: Sample, frame: Frame?) -> Reply {
+  border = frame else return upload_rows(member, shown(sample.grid()))
+  (chart, box) = border.around(sample.grid())
+  upload_rows(member, shown(chart), "{box.left},{box.top},{box.width},{box.height}")
 }
