@@ -10,6 +10,7 @@ import random
 import struct
 import subprocess
 import time
+import unicodedata
 import urllib.error
 import urllib.request
 import zlib
@@ -52,10 +53,11 @@ def file_of(rows):
     return "\n".join("".join(row) for row in rows).encode()
 
 
-def upload(token, file):
+def upload(token, file, repeat=""):
     parts = [
         ('name="title"', "🧤".encode() * 200),
         ('name="notes"', "🧤".encode() * 10_000),
+        ('name="repeat"', repeat.encode()),
         ('name="chart"; filename="chart.txt"', file),
     ]
     body = b"".join(
@@ -101,6 +103,29 @@ def settled_queue(token):
         assert time.monotonic() < deadline, "the search for near matches didn't finish"
         time.sleep(0.5)
     return queue["items"]
+
+
+def check_largest_box(token, rows):
+    """The rows are noise, so a step is the whole box."""
+    chart = upload(token, file_of(rows), "1,1,254,254")
+    assert chart["tile"]["rows"] == ["".join(row[1:-1]) for row in rows[1:-1]]
+    assert call("/charts?stitches=510")["items"] == [chart]
+
+    def twice(items):
+        return items[:1] + items[1:-1] * 2 + items[-1:]
+
+    layout = f"/charts/{chart['id']}/layout"
+    assert call(layout)["rows"] == ["".join(row) for row in rows]
+    doubled = call(f"{layout}?stitches=510&rows=510")
+    assert doubled["rows"] == ["".join(twice(row)) for row in twice(rows)]
+
+
+def check_largest_layout(token):
+    """The symbol has 64 bytes, and about twice as many once it's normalized."""
+    symbol = "\u0436" + "\u0344" * 31
+    chart = upload(token, symbol.encode(), "0,0,1,1")
+    layout = call(f"/charts/{chart['id']}/layout?stitches=512&rows=512")
+    assert layout["rows"] == [unicodedata.normalize("NFC", symbol) * 512] * 512
 
 
 def png_chunk(kind, data):
@@ -184,6 +209,8 @@ def main():
         for near in queue:
             check_near_match(near)
 
+        check_largest_box(token, noise)
+        check_largest_layout(token)
         check_photo_in_most_pieces(token, photos)
         check_photo_quota(photo, token, photos)
 
