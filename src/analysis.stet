@@ -2,10 +2,12 @@
 import ./chart_text { Drawing }
 import ./grid { Grid }
 import ./motif
-import ./pattern { move_for, unmoved }
+import ./pattern { move_for, same_pattern, unmoved }
 import ./repeat_box { Edges, RepeatBox, Step }
-import ./repeats { is_drawn_from }
-import ./tile { is_smallest_tile, smallest_tile, smallest_whole_tile }
+import ./repeats { has_no_shorter_period, is_drawn_from }
+import ./tile {
+  is_smallest_tile, is_smallest_whole_tile, is_whole_repeats_of, smallest_tile, smallest_whole_tile,
+}
 import ./transformation { Transformation, turns_into }
 
 // The step is saved so that a list of charts doesn't have to read their stitches.
@@ -66,8 +68,13 @@ pub spec fn is_analysis_of(analysis: Analysis, file: [u8]) -> Bool {
     and follows_from_grid(analysis)
 }
 
+spec fn is_repeat_of(chart: Grid, marked: Marked?, tile: Grid) -> Bool {
+  Marked { box, .. } = marked else return is_smallest_tile(chart, tile)
+  box.fits_in(chart) and is_smallest_whole_tile(box.stitches_in(chart), tile)
+}
+
 spec fn follows_from_grid(analysis: Analysis) -> Bool {
-  is_smallest_tile(analysis.drawing.grid, analysis.tile)
+  is_repeat_of(analysis.drawing.grid, analysis.marked, analysis.tile)
     and motif.identify(analysis.tile) returns _
     and analysis.to_family == motif.identify(analysis.tile).transformation
     and analysis.family_id == motif.family_id(motif.identify(analysis.tile).standard_tile)
@@ -101,13 +108,41 @@ pub fn analyze(file: [u8], box: RepeatBox? = none) -> AnalyzedFile uses nothing 
 }
 
 fn find_repeat(chart: Grid, sent_box: RepeatBox?) -> (Marked?, Grid) {
+  claim succeeds == (sent_box?.fits_in(chart) else true)
+  claim if succeeds {
+    result.0?.box == sent_box and is_repeat_of(chart, result.0, result.1)
+  }
+
   box = sent_box else return (none, smallest_tile(chart))
   if not box.fits_in(chart) { fail BoxOutsideChart {} }
   (Marked { box, step: box.step_in(chart) }, smallest_whole_tile(box.stitches_in(chart)))
 }
 
+// Whether the chart is `repeat`, over and over. Of a marked chart, only the box has to be.
+spec fn shows_repeat(analysis: Analysis, repeat: Grid) -> Bool {
+  chart = analysis.drawing.grid
+  Marked { box, .. } = analysis.marked else return is_drawn_from(chart, analysis.tile, repeat)
+  box.fits_in(chart) and is_whole_repeats_of(box.stitches_in(chart), repeat)
+}
+
+// A chart's tile gives the same endless pattern as its repeat, and no smaller tile does.
+proof fn tile_stands_for_repeat(analysis: Analysis, repeat: Grid) {
+  require follows_from_grid(analysis), shows_repeat(analysis, repeat)
+  claim same_pattern(repeat, unmoved(), analysis.tile) and has_no_shorter_period(analysis.tile)
+
+  chart = analysis.drawing.grid
+  if analysis.marked is some(marked) {
+    repeats.whole_tile_keeps_pattern(marked.box.stitches_in(chart), analysis.tile, repeat)
+    repeats.whole_tile_is_shortest(marked.box.stitches_in(chart), analysis.tile)
+  } else {
+    repeats.tile_keeps_pattern(chart, analysis.tile, repeat)
+    repeats.tile_is_shortest(chart, analysis.tile)
+  }
+}
+
 // The library's main promise. If one chart's repeat can be recolored, mirrored and shifted into
-// another's, they're in the same family, however many repeats each of them shows.
+// another's, they're in the same family, however many repeats each of them shows, and whatever is
+// drawn around a box.
 pub proof fn copies_share_a_family(
   a: Analysis,
   a_repeat: Grid,
@@ -115,14 +150,14 @@ pub proof fn copies_share_a_family(
   b: Analysis,
   b_repeat: Grid,
 ) {
-  require follows_from_grid(a), is_drawn_from(a.drawing.grid, a.tile, a_repeat)
-  require follows_from_grid(b), is_drawn_from(b.drawing.grid, b.tile, b_repeat)
+  require follows_from_grid(a), shows_repeat(a, a_repeat)
+  require follows_from_grid(b), shows_repeat(b, b_repeat)
   require turns_into(a_repeat, how, b_repeat)
   claim a.family_id == b.family_id
 
   // Each tile gives the same endless pattern as its repeat.
-  repeats.tile_keeps_pattern(a.drawing.grid, a.tile, a_repeat)
-  repeats.tile_keeps_pattern(b.drawing.grid, b.tile, b_repeat)
+  tile_stands_for_repeat(a, a_repeat)
+  tile_stands_for_repeat(b, b_repeat)
 
   // So do the two repeats, and therefore the two tiles.
   pattern.transformation_keeps_pattern(a_repeat, how, b_repeat)
@@ -131,7 +166,7 @@ pub proof fn copies_share_a_family(
 
   // So they're the same size, and then they have one standard tile.
   pattern.same_pattern_both_ways(a.tile, move, b.tile)
-  repeats.tile_is_no_larger(a.tile, move, b.tile, b.drawing.grid)
-  repeats.tile_is_no_larger(b.tile, move.undone(), a.tile, a.drawing.grid)
+  repeats.tile_is_no_larger(a.tile, move, b.tile)
+  repeats.tile_is_no_larger(b.tile, move.undone(), a.tile)
   motif.one_standard_tile(a.tile, motif.identify(a.tile), move, b.tile, motif.identify(b.tile))
 }

@@ -25,6 +25,10 @@ pub fn RepeatBox.fits_in(self, chart: Grid) -> Bool {
 
 pub fn RepeatBox.stitches_in(self, chart: Grid) -> Grid {
   require @fits_in(chart)
+  claim result.width == @width and result.height == @height
+  claim every y in 0..@height {
+    every x in 0..@width { result.rows[y][x] == chart.rows[@top + y][@left + x] }
+  }
 
   Grid.filled_by(@width, @height, (x, y) => chart.rows[@top + y][@left + x])
 }

@@ -1,7 +1,7 @@
 // Proves that a chart's smallest tile doesn't depend on how many repeats the chart shows.
 import ./grid { Grid, Side }
 import ./pattern { Move, Point, same_pattern, stitch_at, wrap }
-import ./tile { is_smallest_tile, repeats_corner }
+import ./tile { is_smallest_tile, is_smallest_whole_tile, is_whole_repeats_of, repeats_corner }
 
 // A chart has to show two whole repeats in each direction, or else exactly one. One alone mustn't
 // look like a shorter repeat that's cut off, as `X..X..X` does (NOTES.md's first open question).
@@ -128,7 +128,8 @@ pub proof fn tile_keeps_pattern(chart: Grid, tile: Grid, repeat: Grid) {
 }
 
 proof fn periods_repeat_corner(chart: Grid, tile: Grid, width: Side, height: Side) {
-  require is_smallest_tile(chart, tile), has_period(tile, width, 0), has_period(tile, 0, height)
+  require is_smallest_tile(chart, tile) or is_whole_repeats_of(chart, tile)
+  require has_period(tile, width, 0), has_period(tile, 0, height)
   claim repeats_corner(chart, width, height)
 
   prove every y in 0..chart.height {
@@ -156,12 +157,118 @@ proof fn no_shorter_period(chart: Grid, tile: Grid, width: Side, height: Side) {
   }
 }
 
+pub spec fn has_no_shorter_period(tile: Grid) -> Bool {
+  every width in 1..tile.width { not has_period(tile, width, 0) }
+    and every height in 1..tile.height { not has_period(tile, 0, height) }
+}
+
+pub proof fn tile_is_shortest(chart: Grid, tile: Grid) {
+  require is_smallest_tile(chart, tile)
+  claim has_no_shorter_period(tile)
+
+  size_is_a_period(tile)
+  prove every width in 1..tile.width { not has_period(tile, width, 0) } by {
+    if has_period(tile, width, 0) { no_shorter_period(chart, tile, width, tile.height) }
+  }
+
+  prove every height in 1..tile.height { not has_period(tile, 0, height) } by {
+    if has_period(tile, 0, height) { no_shorter_period(chart, tile, tile.width, height) }
+  }
+}
+
+proof fn wrap_to_divisor(at: Int, size: Side, divisor: Side) {
+  require size % divisor == 0
+  claim wrap(at, size) % divisor == wrap(at, divisor)
+}
+
+proof fn whole_repeats_keep_stitch(boxed: Grid, repeat: Grid, at: Point) {
+  require is_whole_repeats_of(boxed, repeat)
+  claim stitch_at(boxed, at) == stitch_at(repeat, at)
+
+  wrap_to_divisor(at.x, boxed.width, repeat.width)
+  wrap_to_divisor(at.y, boxed.height, repeat.height)
+}
+
+// A box's tile and the repeat that it was drawn from both give the box's own pattern.
+pub proof fn whole_tile_keeps_pattern(boxed: Grid, tile: Grid, repeat: Grid) {
+  require is_whole_repeats_of(boxed, tile), is_whole_repeats_of(boxed, repeat)
+  claim same_pattern(repeat, pattern.unmoved(), tile)
+
+  prove every at: Point {
+    stitch_at(repeat, pattern.unmoved().of(at)) == stitch_at(tile, at)
+  } by {
+    whole_repeats_keep_stitch(boxed, tile, at)
+    whole_repeats_keep_stitch(boxed, repeat, at)
+  }
+}
+
+// What's left of one period, once another has been taken from it some times, is a period too.
+proof fn rest_is_a_period(tile: Grid, period: Point, taken: Point, times: Int) {
+  require has_period(tile, period.x, period.y), has_period(tile, taken.x, taken.y)
+
+  rest = Point { x: period.x - times * taken.x, y: period.y - times * taken.y }
+  claim has_period(tile, rest.x, rest.y)
+
+  prove every at: Point {
+    stitch_at(tile, Point { x: at.x + rest.x, y: at.y + rest.y }) == stitch_at(tile, at)
+  } by {
+    steps_by_period(tile, taken.x, taken.y, Point { x: at.x + rest.x, y: at.y + rest.y }, times)
+    steps_by_period(tile, period.x, period.y, at, 1)
+  }
+}
+
+// As in Euclid's algorithm, a shorter period would lead to one that divides the tile, and so the
+// box.
+proof fn no_shorter_whole_period(boxed: Grid, tile: Grid, width: Side, height: Side) {
+  require is_smallest_whole_tile(boxed, tile), width <= tile.width, height <= tile.height
+  require has_period(tile, width, 0), has_period(tile, 0, height)
+  decreases width + height
+  claim width == tile.width and height == tile.height
+
+  size_is_a_period(tile)
+  if tile.width % width != 0 {
+    rest_is_a_period(
+      tile,
+      Point { x: tile.width, y: 0 },
+      Point { x: width, y: 0 },
+      tile.width / width,
+    )
+    no_shorter_whole_period(boxed, tile, tile.width % width, height)
+  } else if tile.height % height != 0 {
+    rest_is_a_period(
+      tile,
+      Point { x: 0, y: tile.height },
+      Point { x: 0, y: height },
+      tile.height / height,
+    )
+    no_shorter_whole_period(boxed, tile, width, tile.height % height)
+  } else {
+    wrap_to_divisor(boxed.width, tile.width, width)
+    wrap_to_divisor(boxed.height, tile.height, height)
+    periods_repeat_corner(boxed, tile, width, height)
+  }
+}
+
+pub proof fn whole_tile_is_shortest(boxed: Grid, tile: Grid) {
+  require is_smallest_whole_tile(boxed, tile)
+  claim has_no_shorter_period(tile)
+
+  size_is_a_period(tile)
+  prove every width in 1..tile.width { not has_period(tile, width, 0) } by {
+    if has_period(tile, width, 0) { no_shorter_whole_period(boxed, tile, width, tile.height) }
+  }
+
+  prove every height in 1..tile.height { not has_period(tile, 0, height) } by {
+    if has_period(tile, 0, height) { no_shorter_whole_period(boxed, tile, tile.width, height) }
+  }
+}
+
 // No tile with the same pattern is narrower or shorter than a chart's smallest.
-pub proof fn tile_is_no_larger(other: Grid, move: Move, tile: Grid, chart: Grid) {
-  require same_pattern(other, move, tile), is_smallest_tile(chart, tile)
+pub proof fn tile_is_no_larger(other: Grid, move: Move, tile: Grid) {
+  require same_pattern(other, move, tile), has_no_shorter_period(tile)
   claim tile.width <= other.width and tile.height <= other.height
 
   // The other tile's size is a period of its pattern, and so of this one's.
   size_is_a_period(other)
-  no_shorter_period(chart, tile, other.width, other.height)
+  prove has_period(tile, other.width, 0) and has_period(tile, 0, other.height)
 }

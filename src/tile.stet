@@ -78,13 +78,56 @@ fn repeat_height(chart: Grid) -> Side {
   chart.height
 }
 
+// Whether `boxed` is `repeat`, a whole number of times both ways.
+pub spec fn is_whole_repeats_of(boxed: Grid, repeat: Grid) -> Bool {
+  boxed.width % repeat.width == 0
+    and boxed.height % repeat.height == 0
+    and every y in 0..boxed.height {
+      every x in 0..boxed.width {
+        boxed.rows[y][x] == repeat.rows[y % repeat.height][x % repeat.width]
+      }
+    }
+}
+
+// No other corner that repeats a whole number of times is narrower or shorter.
+pub spec fn is_smallest_whole_tile(boxed: Grid, tile: Grid) -> Bool {
+  is_whole_repeats_of(boxed, tile) and every width in 1..=boxed.width {
+    every height in 1..=boxed.height {
+      if boxed.width % width == 0
+          and boxed.height % height == 0
+          and repeats_corner(boxed, width, height) {
+        tile.width <= width and tile.height <= height
+      }
+    }
+  }
+}
+
 // The tile of stitches that are known to be whole repeats, as a box's are.
 pub fn smallest_whole_tile(boxed: Grid) -> Grid {
-  boxed.corner(whole_repeat_width(boxed), whole_repeat_height(boxed))
+  claim is_smallest_whole_tile(boxed, result)
+  claim never panics
+
+  (tile_width, tile_height) = (whole_repeat_width(boxed), whole_repeat_height(boxed))
+  prove every width in 1..=boxed.width {
+    every height in 1..=boxed.height {
+      if repeats_corner(boxed, width, height) {
+        repeats_across(boxed, width) and repeats_down(boxed, height)
+      }
+    }
+  } by {
+    repeats_each_way(boxed, width, height)
+  }
+
+  boxed.corner(tile_width, tile_height)
 }
 
 // The narrowest corner that repeats a whole number of times to give every row.
 pub fn whole_repeat_width(chart: Grid) -> Side {
+  claim chart.width % result == 0 and repeats_across(chart, result)
+  claim every width in 1..result {
+    not (chart.width % width == 0 and repeats_across(chart, width))
+  }
+
   for width in 1..chart.width {
     if chart.width % width == 0 and repeats_across(chart, width) { return width }
   }
@@ -93,6 +136,11 @@ pub fn whole_repeat_width(chart: Grid) -> Side {
 }
 
 pub fn whole_repeat_height(chart: Grid) -> Side {
+  claim chart.height % result == 0 and repeats_down(chart, result)
+  claim every height in 1..result {
+    not (chart.height % height == 0 and repeats_down(chart, height))
+  }
+
   for height in 1..chart.height {
     if chart.height % height == 0 and repeats_down(chart, height) { return height }
   }
