@@ -3,7 +3,7 @@ import ./chart_text { Drawing }
 import ./grid { Grid }
 import ./motif
 import ./pattern { move_for, same_pattern, unmoved }
-import ./repeat_box { Edges, RepeatBox, Step }
+import ./repeat_box { Edges, RepeatBox, Step, is_step_of }
 import ./repeats { has_no_shorter_period, is_drawn_from }
 import ./tile {
   is_smallest_tile, is_smallest_whole_tile, is_whole_repeats_of, smallest_tile, smallest_whole_tile,
@@ -69,11 +69,13 @@ pub spec fn is_analysis_of(analysis: Analysis, file: [u8]) -> Bool {
 }
 
 spec fn is_repeat_of(chart: Grid, marked: Marked?, tile: Grid) -> Bool {
-  Marked { box, .. } = marked else return is_smallest_tile(chart, tile)
-  box.fits_in(chart) and is_smallest_whole_tile(box.stitches_in(chart), tile)
+  Marked { box, step } = marked else return is_smallest_tile(chart, tile)
+  box.fits_in(chart)
+    and is_step_of(chart, box, step)
+    and is_smallest_whole_tile(box.stitches_in(chart), tile)
 }
 
-spec fn follows_from_grid(analysis: Analysis) -> Bool {
+pub spec fn follows_from_grid(analysis: Analysis) -> Bool {
   is_repeat_of(analysis.drawing.grid, analysis.marked, analysis.tile)
     and motif.identify(analysis.tile) returns _
     and analysis.to_family == motif.identify(analysis.tile).transformation
@@ -116,6 +118,11 @@ fn find_repeat(chart: Grid, sent_box: RepeatBox?) -> (Marked?, Grid) {
   box = sent_box else return (none, smallest_tile(chart))
   if not box.fits_in(chart) { fail BoxOutsideChart {} }
   (Marked { box, step: box.step_in(chart) }, smallest_whole_tile(box.stitches_in(chart)))
+}
+
+pub proof fn box_is_whole_steps(analysis: Analysis) {
+  require follows_from_grid(analysis)
+  claim is_step_of(analysis.drawing.grid, analysis.box(), analysis.step())
 }
 
 // Whether the chart is `repeat`, over and over. Of a marked chart, only the box has to be.

@@ -50,9 +50,33 @@ pub fn RepeatBox.edges_in(self, chart: Grid) -> Edges {
 // How many columns or rows a layout adds at a time.
 pub data Step is Json { across: Side, down: Side }
 
+// Whether this many columns repeat a whole number of times to give the box's, at full height.
+pub spec fn columns_repeat(chart: Grid, box: RepeatBox, across: Side) -> Bool {
+  box.fits_in(chart) and box.width % across == 0 and every y in 0..chart.height {
+    every x in 0..box.width {
+      chart.rows[y][box.left + x] == chart.rows[y][box.left + x % across]
+    }
+  }
+}
+
+pub spec fn rows_repeat(chart: Grid, box: RepeatBox, down: Side) -> Bool {
+  box.fits_in(chart) and box.height % down == 0 and every y in 0..box.height {
+    every x in 0..chart.width {
+      chart.rows[box.top + y][x] == chart.rows[box.top + y % down][x]
+    }
+  }
+}
+
+pub spec fn is_step_of(chart: Grid, box: RepeatBox, step: Step) -> Bool {
+  columns_repeat(chart, box, step.across) and rows_repeat(chart, box, step.down)
+}
+
 // The borders beside the box are repeated along with it, so a step can be larger than the tile.
 pub fn RepeatBox.step_in(self, chart: Grid) -> Step {
   require @fits_in(chart)
+  claim is_step_of(chart, self, result)
+  claim every fewer in 1..result.across { not columns_repeat(chart, self, fewer) }
+  claim every fewer in 1..result.down { not rows_repeat(chart, self, fewer) }
 
   columns = RepeatBox { ..self, top: 0, height: chart.height }.stitches_in(chart)
   rows = RepeatBox { ..self, left: 0, width: chart.width }.stitches_in(chart)
