@@ -178,12 +178,8 @@ pub proof fn layout_is_unbroken(chart: Analysis, knit: Knit, stitches: Count?, r
       (across, down) = (columns_of(chart, knit), rows_of(chart))
       if x >= across.before { place_in_step(x - across.before, box.width, step.across) }
       if y >= down.before { place_in_step(y - down.before, box.height, step.down) }
-      from_x = origin(drawn.width, box.left, box.width, knit, laid.width, x)
-      from_y = origin(drawn.height, box.top, box.height, :flat, laid.height, y)
       (source_x, source_y) = (across.source(laid.width, x), down.source(laid.height, y))
       prove laid.rows[y][x] == drawn.rows[source_y][source_x]
-      prove drawn.rows[source_y][source_x] == drawn.rows[source_y][from_x]
-      prove drawn.rows[source_y][from_x] == drawn.rows[from_y][from_x]
     }
   }
 }

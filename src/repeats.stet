@@ -166,7 +166,6 @@ pub proof fn tile_is_shortest(chart: Grid, tile: Grid) {
   require is_smallest_tile(chart, tile)
   claim has_no_shorter_period(tile)
 
-  size_is_a_period(tile)
   prove every width in 1..tile.width { not has_period(tile, width, 0) } by {
     if has_period(tile, width, 0) { no_shorter_period(chart, tile, width, tile.height) }
   }
@@ -186,7 +185,7 @@ proof fn whole_repeats_keep_stitch(boxed: Grid, repeat: Grid, at: Point) {
   claim stitch_at(boxed, at) == stitch_at(repeat, at)
 
   wrap_to_divisor(at.x, boxed.width, repeat.width)
-  wrap_to_divisor(at.y, boxed.height, repeat.height)
+  wrap_to_divisor(at.y, boxed.height, repeat.height)  // and downward
 }
 
 // A box's tile and the repeat that it was drawn from both give the box's own pattern.
@@ -198,7 +197,7 @@ pub proof fn whole_tile_keeps_pattern(boxed: Grid, tile: Grid, repeat: Grid) {
     stitch_at(repeat, pattern.unmoved().of(at)) == stitch_at(tile, at)
   } by {
     whole_repeats_keep_stitch(boxed, tile, at)
-    whole_repeats_keep_stitch(boxed, repeat, at)
+    whole_repeats_keep_stitch(boxed, repeat, at)  // and for the repeat
   }
 }
 
@@ -213,7 +212,6 @@ proof fn rest_is_a_period(tile: Grid, period: Point, taken: Point, times: Int) {
     stitch_at(tile, Point { x: at.x + rest.x, y: at.y + rest.y }) == stitch_at(tile, at)
   } by {
     steps_by_period(tile, taken.x, taken.y, Point { x: at.x + rest.x, y: at.y + rest.y }, times)
-    steps_by_period(tile, period.x, period.y, at, 1)
   }
 }
 
@@ -225,7 +223,7 @@ proof fn no_shorter_whole_period(boxed: Grid, tile: Grid, width: Side, height: S
   decreases width + height
   claim width == tile.width and height == tile.height
 
-  size_is_a_period(tile)
+  size_is_a_period(tile)  // This is the one that the shorter period is taken from.
   if tile.width % width != 0 {
     rest_is_a_period(
       tile,
@@ -253,7 +251,6 @@ pub proof fn whole_tile_is_shortest(boxed: Grid, tile: Grid) {
   require is_smallest_whole_tile(boxed, tile)
   claim has_no_shorter_period(tile)
 
-  size_is_a_period(tile)
   prove every width in 1..tile.width { not has_period(tile, width, 0) } by {
     if has_period(tile, width, 0) { no_shorter_whole_period(boxed, tile, width, tile.height) }
   }
