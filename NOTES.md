@@ -1,7 +1,10 @@
 # Notes
 
 ## Open questions
-None.
+- **Should a layout keep apart two symbols that join into one?** A few characters, such as half of a
+  flag or a bare accent, join the one before them. If a layout puts them side by side where the chart
+  didn't, its row has every stitch, but reads as fewer characters than `width`. They're left so,
+  since keeping them apart would add a character that the uploader didn't use.
 
 ## Rules that must always hold
 1. My file downloads exactly as I sent it, with my name on it, however many copies there are, and
@@ -39,8 +42,8 @@ None.
 - A box's four numbers are plain digits, so a sign or a space gets `bad_repeat`, and so does a second
   `repeat` field.
 - A 409 `does_not_fit` names only counts that can be asked for, so never one over 512.
-- An empty `stitches` or `rows` counts as left out, as it does for families. `knit` without
-  `stitches` leaves no chart out of the list.
+- An empty `stitches` or `rows` counts as left out, as it does for families, but an empty `knit` gets
+  400. `knit` without `stitches` leaves no chart out of the list.
 - A moderator's yes links two families as variants, and never merges them.
 - A quarter turn isn't the same motif.
 - Anyone may join, up to 600 an hour from one address, and nobody can ban a member.

@@ -2,7 +2,8 @@
 
 An HTTP service that keeps knitters' charts, and recognizes the same motif when it has been
 recolored, mirrored, shifted or repeated. Members upload charts, visitors browse the families that
-fit their stitch count, and moderators review near matches. NOTES.md has the open questions.
+fit their stitch count and lay charts out for it, and moderators review near matches. NOTES.md has
+the open questions.
 
 ## Running it
 
@@ -24,6 +25,7 @@ To try it:
     curl 127.0.0.1:8080/charts -H "Authorization: Bearer $TOKEN" \
       -F chart=@border.txt -F title=Sawtooth -F notes='From a mitten cuff'
     curl '127.0.0.1:8080/families?stitches=60'
+    curl '127.0.0.1:8080/charts?stitches=60&knit=round'
 
 ## Routes
 
@@ -32,11 +34,13 @@ To try it:
 | Anyone | `POST /join`, `POST /login` | Takes `name` and `password`, and returns the member's `id` and `token` |
 | | `GET /families?stitches=N` | The families whose tile's width divides N, or all of them |
 | | `GET /families/:id` | A family's tile. Add `/charts` for its charts, or `/variants` |
-| | `GET /charts`, `GET /charts/:id` | A chart's credit, notes, tile, family and transformation |
+| | `GET /charts`, `GET /charts/:id` | A chart's credit, notes, box, edges, step, tile, family and transformation |
+| | `GET /charts?stitches=N&knit=flat` | Just the charts that can be laid out at N stitches |
+| | `GET /charts/:id/layout?stitches=N&rows=M&knit=flat` | The chart laid out at that size, with its title and credit |
 | | `GET /charts/:id/original` | The file, as it was uploaded |
 | | `GET /charts/:id/photos` | Its photos. Add `/:photo_id` for the picture |
 | | `GET /healthz` | Whether the server is up |
-| Member | `POST /charts` | A multipart form with the file `chart`, a `title` and optional `notes`. Any other file is refused |
+| Member | `POST /charts` | A multipart form with the file `chart`, a `title`, and optional `notes` and `repeat`. Any other file is refused |
 | | `POST /charts/:id/photos` | The body is a JPEG, PNG, WebP or GIF, for the member's own chart |
 | | `DELETE /charts/:id/photos/:photo_id` | Their own photo, or for a moderator, anyone's |
 | | `POST /logout`, `DELETE /me` | A member who leaves keeps their charts, photos and credit |
@@ -58,6 +62,7 @@ Its **tile** is the smallest top left corner that repeats to give the whole char
 the last repeat short, if two whole ones come before it. That's a guess, since a file doesn't say
 whether it's cut off. So `X..X..X` is read as `X..` and never as a 7-stitch tile, and its shift
 `XX..X..` is in another family, as is the same chart repeated twice. Those become near matches.
+To leave nothing to guess, mark the repeat with a box.
 
 A **family** has one standard tile. Each chart's `to_family` says how its own tile becomes that one:
 mirror it, shift it left and up with the stitches wrapping around, and then replace the `colors`.
@@ -75,6 +80,33 @@ miss two charts that are nearly the same at very many placements.
 
 A chart's search takes the earlier charts oldest first, and stops while ten of its near matches are
 undecided. It goes on as moderators decide them, and until then isn't counted in `charts_waiting`.
+
+## Boxes and layouts
+
+An upload's `repeat` marks a **box**, as `left,top,width,height`, counted from 0 at the chart's top
+left. An empty field means no box. Anything else, or a box that's empty or reaches outside the chart,
+gets 400 `bad_repeat`. A box can't be changed later. Once one is saved, a version from before boxes
+won't start on the data.
+
+A box holds whole repeats, and is never read as cut off. The chart's tile is the box's smallest top
+left corner that repeats a whole number of times, both ways, to give the box. For families and near
+matches the box is the whole chart, so `differences` count from its top left.
+
+Every chart shows its `repeat`, or null, and these. For them, an unmarked chart's box is all of its
+whole repeats, so what's cut off is its right or bottom edge.
+- `edges` are how many stitches or rows lie outside the box, at the `left`, `right`, `top` and `bottom`.
+- `step.across` is the fewest columns that repeat a whole number of times to give the box's columns,
+  over the chart's full height, and `step.down` is the same for its rows. So a border can make a step
+  larger than the tile, and a chart may not fit a count that its family is listed for.
+
+A **layout** has the left edge, one or more whole steps and the right edge, and the same from top to
+bottom. `knit=round` leaves out the left and right edges, and the default is `flat`. `stitches` and
+`rows` run from 1 to 512, and one that's left out keeps the chart's own size, less any edges left out.
+A count that can't be made gets 409 `does_not_fit`, whose message names the nearest that can. If both
+are wrong, it's about the stitches.
+
+A layout is built in memory, and isn't saved. The largest has 260 KB in plain letters, but 33 MB in
+the longest symbols, and the server then needs about 100 MB for one.
 
 ## Photos
 
@@ -94,7 +126,7 @@ four at a time, so allow at least 80 MiB of memory for it. An upload is held in 
 ## How sure it is
 
 The proofs are about calls that return, and take the store's tables on trust. They leave out how a
-form and a grid are read, and stop before a response is written.
+form, a grid and a box are read, and stop before a response is written.
 
 **Proved**
 - No route or job changes or removes a saved chart or family. That includes a chart's file, its
@@ -103,14 +135,24 @@ form and a grid are read, and stop before a response is written.
   them on to be saved is only tested.
 - A chart's tile, transformation and family id are saved with the file that they were worked out
   from. The claim is on `State.add_chart`, which is the only way for another module to save a chart.
-- Repeating a chart's tile gives back every stitch, and no narrower or shorter tile would do,
-  apart from one that's cut off before its second repeat ends.
+- Repeating an unmarked chart's tile gives back every stitch, and no narrower or shorter tile would
+  do, apart from one that's cut off before its second repeat ends.
+- A box is accepted exactly if it's inside the chart. A whole number of the chart's tiles give the
+  box, and no narrower or shorter tile would do. A marked chart's step is the fewest columns, and the
+  fewest rows, that give the box's.
 - Every tile has a standard tile. The stated transformation gives it exactly, and neither merges nor
   splits a color.
 - Two charts get the same family id if one's repeat can be recolored, mirrored and shifted into the
-  other's (`copies_share_a_family`). In each direction, a chart has to show at least two whole
-  repeats, or exactly one that doesn't look like a shorter repeat cut off. The id depends on the file
-  alone, so the order of uploads can't change it.
+  other's (`copies_share_a_family`). A box may hold any whole number of repeats, with anything drawn
+  around it. In each direction, an unmarked chart has to show at least two whole repeats, or exactly
+  one that doesn't look like a shorter repeat cut off. The id depends on the file and the box alone,
+  so the order of uploads can't change it.
+- A layout has exactly the stitches and rows that were asked for, and is refused just if a count isn't
+  the edges and one or more whole steps. Its edges are the chart's, and between them the box goes
+  round and round (`layout_is_unbroken`). Flat, at the chart's own size, it's the chart. Writing it in
+  the uploader's symbols is only tested, and so is that a step is a whole number of tiles.
+- The filter for the list of charts accepts just the stitch counts that a layout does. Applying it
+  to the list is only tested.
 - Each family on a page for a stitch count is a saved one, and its `repeats` times its width is that
   count. The page's filter rejects only the families that don't fit. Splitting the list into pages is
   only tested.
@@ -130,7 +172,11 @@ form and a grid are read, and stop before a response is written.
 - Only a chart's uploader adds its photos, and a member's charts are within their quota.
 
 **Only tested**
-- Reading a file as a grid, and hashing a standard tile to its id.
+- Reading a file as a grid and a field as a box, and hashing a standard tile to its id.
+- That what's drawn around a box makes no difference to a near match.
+- That an unmarked chart's step is the smallest, and that a 409 names the nearest counts. Layouts and
+  their refusals are compared with a slow model.
+- That charts which were saved before there were boxes are as they were, on a real journal from then.
 - All that responses show, including lists and downloads.
 - That every family that fits is on exactly one page, even while others are being added.
 - That the search finds the near matches. It's compared with trying every placement of two-color
