@@ -174,8 +174,8 @@ form, a grid and a box are read, and stop before a response is written.
 **Only tested**
 - Reading a file as a grid and a field as a box, and hashing a standard tile to its id.
 - That what's drawn around a box makes no difference to a near match.
-- That an unmarked chart's step is the smallest, and that a 409 names the nearest counts. Layouts and
-  their refusals are compared with a slow model.
+- That an unmarked chart's box is all of its whole repeats and its step the smallest, and that a 409
+  names the nearest counts. Layouts and their refusals are compared with a slow model.
 - That charts which were saved before there were boxes are as they were, on a real journal from then.
 - All that responses show, including lists and downloads.
 - That every family that fits is on exactly one page, even while others are being added.
