@@ -1,3 +1,4 @@
+import bytes { Bytes }
 import sim
 import tasks
 import server/scenarios {
@@ -102,6 +103,7 @@ test "a visitor sees which way up a photo is, and not where it was taken" {
 }
 
 type AnyPhoto = jpeg(Jpeg) | png(Png) | webp(Webp) | gif(Gif)
+AnyPhoto is Bytes
 
 fn AnyPhoto.sample(self) -> Sample {
   match self {
@@ -116,8 +118,19 @@ fn check_shown(photo: AnyPhoto) {
   with_server(() => {
     sample = photo.sample()
     seen = anonymous().get(post_photo(sign_up("ann"), sample.sent)).bytes()
-    expect seen == sample.shown and not seen.contains(home)
+    expect seen == sample.shown
+
+    // The generator may copy the position into image data or a profile, which are shown unchanged.
+    expect not seen.contains(home) or bytes.encode(photo).contains(home)
   })
+}
+
+test "image data is shown unchanged, even if it spells out a position" {
+  camera = CameraExif { orientation: none }
+  check_shown(:jpeg(Jpeg { camera, first: [:scan(home.bytes)] }))
+
+  // A position in a record doesn't get the same exception.
+  expect not bytes.encode(AnyPhoto.jpeg(Jpeg { camera, first: [:known_records] })).contains(home)
 }
 
 test "a visitor gets all that displays a photo, and nothing else" (photo: AnyPhoto) {
