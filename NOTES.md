@@ -1,10 +1,11 @@
 # Notes
 
 ## Open questions
-- **Should a layout keep apart two symbols that join into one?** A few characters, such as half of a
-  flag or a bare accent, join the one before them. If a layout puts them side by side where the chart
-  didn't, its row has every stitch, but reads as fewer characters than `width`. They're left so,
-  since keeping them apart would add a character that the uploader didn't use.
+- **Should a resend also cover another member's copy, or the same stitches in another file?** The
+  ticket on resends compares only stitches, symbols, title, notes and box. But dropping such an upload
+  would lose a credit or a file, against rule 1 and SPEC.md. So it's saved, with 201, if it's from
+  another member, or if its file has other bytes (even just line endings) or another name. The name
+  counts because the file downloads under it.
 
 ## Rules that must always hold
 1. My file downloads exactly as I sent it, with my name on it, however many copies there are, and
@@ -35,8 +36,17 @@
 15. A layout has exactly the stitches and rows that I asked for, and never breaks a repeat or a
     border. Flat, at the chart's own size, it's the chart, stitch for stitch.
 16. The charts listed for my stitch count are exactly those that I can lay out at it.
+17. However often I send the same upload, it's in the library once, even if two tries arrive at the
+    same time. (Copies that were saved before this rule stay.)
 
 ## Other rules
+- An upload is a resend if its member already has a chart with the same file (name and bytes), title,
+  notes, and box or lack of one. Titles and notes are compared exactly, and an empty `notes` or
+  `repeat` counts as left out.
+- A resend gets 200 with the oldest such chart. It saves nothing, starts no search and needs no room in
+  the quota. A form is checked first, so one that's refused is never a resend.
+- Two symbols that join at a layout's seam, such as halves of a flag, are left so. The row has every
+  stitch, but reads as fewer characters than `width`.
 - A repeat that the chart's edge cuts off counts after two whole ones. The file alone can't settle
   what `X..X..X` means, so that guess isn't to be sharpened. A member who knows can mark a box.
 - A box's four numbers are plain digits, so a sign or a space gets `bad_repeat`, and so does a second
@@ -47,8 +57,9 @@
 - A moderator's yes links two families as variants, and never merges them.
 - A quarter turn isn't the same motif.
 - Anyone may join, up to 600 an hour from one address, and nobody can ban a member.
-- An upload that's sent again under its `idempotency-key` isn't saved twice. A chart gets 409,
-  and a photo gets the first response.
+- An upload that's sent again under the `idempotency-key` that saved it isn't saved twice. A chart
+  gets 409, and a photo gets the first response. A resend doesn't use up a new key, so it gets 200
+  under that key each time.
 - Photos stay stored as they were sent, so the data folder and its backups hold their hidden records.
 - A photo with no image data, or with stray bytes between its parts, counts as damaged. Exif data that
   can't be read is just left out.

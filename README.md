@@ -105,6 +105,10 @@ bottom. `knit=round` leaves out the left and right edges, and the default is `fl
 A count that can't be made gets 409 `does_not_fit`, whose message names the nearest that can. If both
 are wrong, it's about the stitches.
 
+One limit is that a few symbols, such as half of a flag or a bare accent, join the one before them. If
+a layout puts two side by side at a seam, they're left so. The row has every stitch, but reads as
+fewer characters than `width`.
+
 A layout is built in memory, and isn't saved. The largest has 260 KB in plain letters, but 33 MB in
 the longest symbols, and the server then needs about 100 MB for one.
 
