@@ -120,7 +120,11 @@ test "the charts listed for a stitch count are those that can be laid out at it"
   set_time_limit(120s)
   with_server(() => {
     ann = sign_up("ann")
-    newest_first = library.map(((sample, frame)) => upload_sample(ann, sample, frame)).reversed()
+    var newest_first = List<Reply>()
+    for i, (sample, frame) in library {
+      newest_first.insert(0, upload_sample(ann, "Sample {i}", sample, frame))
+    }
+
     for stitches in 1..=12 {
       query = "stitches={stitches}&knit={knit}"
       fitting = newest_first.filter(chart => layout_of(chart, query).status() == 200)
@@ -129,8 +133,8 @@ test "the charts listed for a stitch count are those that can be laid out at it"
   })
 }
 
-fn upload_sample(member: TestClient, sample: Sample, frame: Frame?) -> Reply {
-  border = frame else return upload_rows(member, shown(sample.grid()))
+fn upload_sample(member: TestClient, title: Str, sample: Sample, frame: Frame?) -> Reply {
+  border = frame else return upload_rows(member, shown(sample.grid()), title: title)
   (chart, box) = border.around(sample.grid())
-  upload_rows(member, shown(chart), "{box.left},{box.top},{box.width},{box.height}")
+  upload_rows(member, shown(chart), "{box.left},{box.top},{box.width},{box.height}", title)
 }

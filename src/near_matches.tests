@@ -45,7 +45,7 @@ test "another copy doesn't bring back a pair that was turned down" {
   with_server(() => {
     ann = sign_up("ann")
     expect suggest(ann).decide(admin(), "different").status() == 200
-    _ = upload(ann, flawed_star)
+    expect upload(ann, flawed_star, title: "Another star").status() == 201
     expect settled_queue().int_at("items.size") == 0
   })
 }

@@ -62,7 +62,10 @@ test "a search goes on past the charts that one job takes" {
     ann = sign_up("ann")
 
     // The star is the last chart of the first job, or the first of the second.
-    for _ in 0..max_charts_per_job - each(1, 0) { _ = upload(ann, "X") }
+    for i in 0..max_charts_per_job - each(1, 0) {
+      expect upload(ann, "X", title: "Plain {i}").status() == 201
+    }
+
     for file in [star, flawed_star] { _ = upload(ann, file) }
     expect settled_queue().int_at("items.size") == 1
   })

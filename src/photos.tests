@@ -18,7 +18,7 @@ with scenarios
 test "a chart's photo is shown to anyone, even after its member leaves and the power fails" {
   with_server(() => {
     ann = sign_up("ann")
-    (path, other_path) = (photos_path(upload(ann, "X.")), photos_path(upload(ann, "X.")))
+    (path, other_path) = (photos_path(upload(ann, "X.")), photos_path(upload(ann, "X..")))
     id = ann.call_with_bytes("POST", path, picture).text_at("id")
     expect ann.delete("/me").status() == 204
     wait(day)

@@ -26,14 +26,19 @@ pub fn post_form(client: TestClient, parts: [multipart.Part]) -> Reply {
     .call_with_bytes("POST", "/charts", form.body)
 }
 
-pub fn upload(client: TestClient, file: [u8]) -> Reply {
-  post_form(client, [:field("title", "Tähti"), :file("chart", "tähti.txt", "text/plain", file)])
+pub fn upload(client: TestClient, file: [u8], title: Str = "Tähti") -> Reply {
+  post_form(client, [:field("title", title), :file("chart", "tähti.txt", "text/plain", file)])
 }
 
 // Rows are separated by "/".
-pub fn upload_rows(client: TestClient, rows: Str, repeat: Str? = none) -> Reply {
+pub fn upload_rows(
+  client: TestClient,
+  rows: Str,
+  repeat: Str? = none,
+  title: Str = "Tähti",
+) -> Reply {
   var parts: List<multipart.Part> = [
-    :field("title", "Tähti"),
+    :field("title", title),
     :file("chart", "tähti.txt", "text/plain", rows.replace("/", "\n")),
   ]
   if repeat is some(box) { parts.push(:field("repeat", box)) }
