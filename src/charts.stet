@@ -171,9 +171,17 @@ fn add_chart(caller: SignedIn<Text>, request: Request, form: multipart.Form) -> 
     }
   })
 
+  upload = Upload { title, notes, file_name, file }
   database.write(request, caller, (state, tx) => {
+    // The check is in the same change as the save, so two tries at once can't both be the first.
+    if state.first_saved_as(tx.user_id, upload) is some(first_id) {
+      tx.rollback()  // Otherwise the request's idempotency key would be saved.
+      first = state.charts.get(first_id) else panic("the chart was just found")
+      return http.json_of(200, chart_view(first_id, first))
+    }
+
     id = tx.new_id()
-    chart = state.add_chart(tx, id, Upload { title, notes, file_name, file })
+    chart = state.add_chart(tx, id, upload)
     near_search.schedule(state, edit tx, id)
     Created(chart_view(id, chart)).respond()
   })

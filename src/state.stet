@@ -48,11 +48,16 @@ fn Chart.bytes_sent(self) -> Int {
   title.size + notes.size + original.file_name.size + original.bytes.size
 }
 
-pub data ChartIndexes { member: store.Index<Text>, family: store.Index<Text> }
+pub data ChartIndexes {
+  member: store.Index<Text>,
+  member_and_title: store.Index<(Text, Text)>,
+  family: store.Index<Text>,
+}
 
 pub ChartIndexes is store.Indexes<Text, Chart> {
   fn add_keys(edit self, _id: Text, chart: Chart) {
     @member.add_amount(chart.credit.member_id, chart.bytes_sent())
+    @member_and_title.add((chart.credit.member_id, chart.title))
     @family.add(chart.analysis.family_id)
   }
 }
@@ -115,6 +120,27 @@ pub type State {
 pub State is store.Tables
 
 pub data Upload { title: Title, notes: Notes, file_name: FileName, file: AnalyzedFile }
+
+// The same stitches aren't enough. Every file has to download as it was sent, with its own member's
+// name on it, so an upload may be dropped only if this chart already keeps all of it.
+fn Chart.keeps(self, member_id: Str, upload: Upload) -> Bool {
+  Upload { title, notes, file_name, file } = upload
+  @credit.member_id == member_id
+    and @title == title
+    and @notes == notes
+    and @analysis.marked?.box == file.analysis.marked?.box
+    and @original.file_name == file_name
+    and @original.bytes == file.bytes
+}
+
+// If the upload is a resend, returns the id of the oldest chart that it was saved as.
+pub fn State.first_saved_as(self, member_id: Str, upload: Upload) -> Text? {
+  for id in @charts.all_with_key(it => it.member_and_title, (member_id, upload.title)).keys() {
+    if @charts.read(id, chart => chart.keeps(member_id, upload)) == true { return id }
+  }
+
+  none
+}
 
 // Other modules have no other way to save a chart. The claims are here and not among the rules
 // below, since reading the file again would hold up every other change.

@@ -1,0 +1,203 @@
+// Tests of uploads that are sent more than once.
+import multipart
+import tasks
+import server/scenarios {
+  Reply, TestClient, anonymous, power_loss, send_sigterm, start, stored_rows,
+}
+import ./scenes { photos_path, picture, post_form, settled_queue, sign_up, with_server }
+
+with scenarios
+
+// Ann's cuff, unless a field is changed. One that's none is left out of the form.
+pub data Cuff {
+  file_name: Text = "cuff.txt",
+  file: Text = "oX...X...o\noXX..XX..o",
+  title: Text = "Cuff",
+  notes: Text? = none,
+  repeat: Text? = "1,0,8,2",
+}
+
+fn Cuff.parts(self) -> List<multipart.Part> {
+  var parts: List<multipart.Part> = [
+    :field("title", @title),
+    :file("chart", @file_name, "text/plain", @file),
+  ]
+  if @notes is some(notes) { parts.push(:field("notes", notes)) }
+  if @repeat is some(box) { parts.push(:field("repeat", box)) }
+  parts
+}
+
+pub fn send_cuff(member: TestClient, cuff: Cuff = Cuff {}) -> Reply {
+  post_form(member, cuff.parts())
+}
+
+fn is_resend_of(reply: Reply, first: Reply) -> Bool {
+  reply.status() == 200 and reply.body == first.body
+}
+
+fn library_size() -> Int { anonymous().get("/charts").int_at("items.size") }
+
+fn family_size(chart: Reply) -> Int {
+  anonymous().get("/families/{chart.text_at("family_id")}").int_at("chart_count")
+}
+
+test "a resend gets the chart that's already there" {
+  with_server(() => {
+    ann = sign_up("ann")
+    first = send_cuff(ann)
+    expect first.status() == 201 and is_resend_of(send_cuff(ann), first)
+    expect anonymous().get("/charts/{first.text_at("id")}").body == first.body
+    expect anonymous().get("/charts?stitches=14").int_at("items.size") == 1
+    expect family_size(first) == 1
+  })
+}
+
+test "a resend is known after a restart, and its chart keeps its photo" {
+  with_server(() => {
+    ann = sign_up("ann")
+    first = send_cuff(ann)
+    photo_id = ann.call_with_bytes("POST", photos_path(first), picture).text_at("id")
+    send_sigterm()
+    start([])
+
+    expect is_resend_of(send_cuff(ann, Cuff { notes: "" }), first)
+    expect anonymous().get("{photos_path(first)}/{photo_id}").bytes() == picture
+  })
+}
+
+test "another title, other notes or another box make a new chart" {
+  with_server(() => {
+    ann = sign_up("ann")
+    cuffs = [
+      Cuff {},
+      Cuff { title: "cuff" },
+      Cuff { notes: "Blue on white" },
+      Cuff { repeat: "1,0,4,2" },
+      Cuff { repeat: none },
+    ]
+    charts = cuffs.map(cuff => send_cuff(ann, cuff))
+    expect charts.all(chart => chart.status() == 201) and library_size() == 5
+    expect is_resend_of(send_cuff(ann, Cuff { repeat: "" }), charts[4])
+    for i, cuff in cuffs { expect is_resend_of(send_cuff(ann, cuff), charts[i]) }
+
+    // A box is compared by its numbers, and one around the whole chart isn't the lack of one.
+    expect is_resend_of(send_cuff(ann, Cuff { repeat: "01,0,8,2" }), charts[0])
+    expect send_cuff(ann, Cuff { repeat: "0,0,10,2" }).status() == 201
+  })
+}
+
+test "other symbols or another edge stitch make a new chart in the family" {
+  with_server(() => {
+    ann = sign_up("ann")
+    first = send_cuff(ann)
+    for file in ["o#...#...o\no##..##..o", ".X...X...o\noXX..XX..o"] {
+      expect send_cuff(ann, Cuff { file }).status() == 201
+    }
+
+    expect family_size(first) == 3
+  })
+}
+
+test "another member's copy keeps its own credit, even under a name that was freed" {
+  with_server(() => {
+    ann = sign_up("ann")
+    anns = send_cuff(ann)
+    name = each("bea", "ann")
+    if name == "ann" { expect ann.delete("/me").status() == 204 }
+
+    other = sign_up(name)
+    others = send_cuff(other)
+    expect others.status() == 201 and others.text_at("credit.name") == name
+    expect others.text_at("credit.member_id") != anns.text_at("credit.member_id")
+    expect is_resend_of(send_cuff(other), others) and library_size() == 2
+  })
+}
+
+test "the same stitches in another file still download as they were sent" {
+  with_server(() => {
+    ann = sign_up("ann")
+    cuffs = [
+      Cuff {},
+      Cuff { file_name: "wrist.txt" },
+      Cuff { file: "oX...X...o\r\noXX..XX..o" },
+      Cuff { file: "oX...X...o\noXX..XX..o\n" },
+      Cuff { file: "\u{feff}oX...X...o\noXX..XX..o" },
+      Cuff { file: "öX...X...o\noXX..XX..o" },
+      Cuff { file: "o\u{308}X...X...o\noXX..XX..o" },
+    ]
+    for cuff in cuffs {
+      chart = send_cuff(ann, cuff)
+      expect chart.status() == 201 and is_resend_of(send_cuff(ann, cuff), chart)
+      download = anonymous().get("/charts/{chart.text_at("id")}/original")
+      expect download.bytes() == cuff.file.bytes
+      expect download.header("content-disposition").contains(cuff.file_name)
+    }
+  })
+}
+
+test "a bad form is refused, though its chart is in the library" {
+  with_server(() => {
+    ann = sign_up("ann")
+    cuff = Cuff {}
+    expect send_cuff(ann, cuff).status() == 201
+    var parts = cuff.parts()
+    parts.push(each(:field("repeat", "1,0,8,2"), :file("photo", "cuff.png", "image/png", picture)))
+    expect post_form(ann, parts).status() == 400
+    expect send_cuff(anonymous(), cuff).status() == 401
+  })
+}
+
+fn under_key(member: TestClient, key: Str) -> TestClient {
+  member.with_header("idempotency-key", key)
+}
+
+test "a resend gets 409 only under a key that saved something" {
+  with_server(() => {
+    ann = sign_up("ann")
+    first = send_cuff(under_key(ann, "first"))
+    again = send_cuff(under_key(ann, "first"))
+    expect first.status() == 201
+    expect again.status() == 409 and again.text_at("error") == "already_done"
+    for _ in 0..2 { expect is_resend_of(send_cuff(under_key(ann, "new")), first) }
+    expect library_size() == 1
+
+    expect send_cuff(under_key(ann, "other"), Cuff { title: "Wrist" }).status() == 201
+    expect send_cuff(under_key(ann, "other")).status() == 409
+  })
+}
+
+test "a resend writes nothing, so it starts no search" {
+  with_server(() => {
+    ann = sign_up("ann")
+    first = send_cuff(ann)
+    _ = settled_queue()
+    rows = stored_rows()
+    expect is_resend_of(send_cuff(each(ann, under_key(ann, "new"))), first)
+    expect stored_rows() == rows
+  })
+}
+
+test "eight tries at once save one chart" {
+  with_server(() => {
+    ann = sign_up("ann")
+    replies = simulate(only: [], () => tasks.map_index(8, _ => send_cuff(ann)))
+    expect replies.count(reply => reply.status() == 201) == 1
+    expect replies.count(reply => reply.status() == 200) == 7
+    expect replies.all(reply => reply.body == replies[0].body) and library_size() == 1
+  })
+}
+
+test "whatever fails, a try that's acknowledged names the one chart that's kept" {
+  with_server(() => {
+    ann = sign_up("ann")
+    replies = simulate(() => tasks.map_index(3, _ => send_cuff(ann)))
+    power_loss()
+    start([])
+
+    kept = send_cuff(ann)
+    expect library_size() == 1
+    for reply in replies {
+      if reply.end is :status(200 | 201) { expect is_resend_of(kept, reply) }
+    }
+  })
+}
