@@ -13,11 +13,17 @@ import ./state { Photo, State, database, moderator_role }
 const max_photo_bytes = 20 << 20
 pub const max_bytes_per_member = 1 << 30
 
+// A photo with millions of parts can take over the usual 250 ms, on a slow machine or build.
+const max_cpu_per_photo = 2s
+
 pub fn add_routes(edit router: http.Router<Text>) {
   router.read("GET /charts/:id/photos", list_photos)
-  router.stream("GET /charts/:id/photos/:photo_id", show_photo)
   router.write("DELETE /charts/:id/photos/:photo_id", remove_photo)
-  router.with(http.Options { max_body: max_photo_bytes }, group => {
+  router.with(http.Options { cpu: max_cpu_per_photo }, group => {
+    group.stream("GET /charts/:id/photos/:photo_id", show_photo)
+  })
+
+  router.with(http.Options { max_body: max_photo_bytes, cpu: max_cpu_per_photo }, group => {
     group.write_stream("POST /charts/:id/photos", add_photo)
   })
 }

@@ -9,7 +9,7 @@ import ./scenes { photos_path, picture, post_form, settled_queue, sign_up, with_
 with scenarios
 
 // Ann's cuff, unless a field is changed. One that's none is left out of the form.
-pub data Cuff {
+data Cuff {
   file_name: Text = "cuff.txt",
   file: Text = "oX...X...o\noXX..XX..o",
   title: Text = "Cuff",
@@ -27,9 +27,7 @@ fn Cuff.parts(self) -> List<multipart.Part> {
   parts
 }
 
-pub fn send_cuff(member: TestClient, cuff: Cuff = Cuff {}) -> Reply {
-  post_form(member, cuff.parts())
-}
+fn send_cuff(member: TestClient, cuff: Cuff = Cuff {}) -> Reply { post_form(member, cuff.parts()) }
 
 fn is_resend_of(reply: Reply, first: Reply) -> Bool {
   reply.status() == 200 and reply.body == first.body

@@ -5,66 +5,22 @@ It also carries out each stated transformation as README.md describes it, with n
 server's code.
 """
 import json
-import os
 import random
 import struct
-import subprocess
 import time
 import unicodedata
 import urllib.error
-import urllib.request
 import zlib
+
+from client import ADMIN, call, fetch, join, start, upload
 
 SIDE = 256
 PHOTO_BYTES = 20 << 20
-ADMIN = {"name": "aino", "password": "a long admin password"}
 rng = random.Random(1)
-opener = urllib.request.build_opener(urllib.request.ProxyHandler({}))
-
-
-def start():
-    settings = {"ADMIN_NAME": ADMIN["name"], "ADMIN_PASSWORD": ADMIN["password"]}
-    server = subprocess.Popen(
-        [os.environ["PROGRAM"]], env={**os.environ, **settings}, stdout=subprocess.PIPE
-    )
-    assert server.stdout.readline(), "the server didn't start"
-    return server
-
-
-def fetch(path, token=None, body=None, content_type="application/json", method=None):
-    headers = {"content-type": content_type} if body else {}
-    if token:
-        headers["authorization"] = f"Bearer {token}"
-    request = urllib.request.Request(os.environ["URL"] + path, body, headers, method=method)
-    with opener.open(request, timeout=60) as reply:
-        return reply.read()
-
-
-def call(*args):
-    return json.loads(fetch(*args))
-
-
-def join(name):
-    login = json.dumps({"name": name, "password": "a long password"}).encode()
-    return call("/join", None, login)["token"]
 
 
 def file_of(rows):
     return "\n".join("".join(row) for row in rows).encode()
-
-
-def upload(token, file, repeat=""):
-    parts = [
-        ('name="title"', "🧤".encode() * 200),
-        ('name="notes"', "🧤".encode() * 10_000),
-        ('name="repeat"', repeat.encode()),
-        ('name="chart"; filename="chart.txt"', file),
-    ]
-    body = b"".join(
-        f"--edge\r\ncontent-disposition: form-data; {name}\r\n\r\n".encode() + value + b"\r\n"
-        for name, value in parts
-    )
-    return call("/charts", token, body + b"--edge--\r\n", "multipart/form-data; boundary=edge")
 
 
 def transformed(rows, how):
@@ -148,7 +104,7 @@ def check_photo_in_most_pieces(token, photos):
 
 def check_photo_quota(photo, ann, anns_photos):
     bea = join("bea")
-    paths = [f"/charts/{upload(bea, b'X.')['id']}/photos" for _ in range(2)]
+    paths = [f"/charts/{upload(bea, file)['id']}/photos" for file in [b"X.", b"X.."]]
     ids = [call(paths[i % 2], bea, photo, "image/png")["id"] for i in range(51)]
     try:
         call(paths[1], bea, photo, "image/png")
