@@ -12,7 +12,7 @@ import unicodedata
 import urllib.error
 import zlib
 
-from client import ADMIN, call, fetch, join, start, upload
+from client import ADMIN, call, fetch, join, send_chart, start, upload
 
 SIDE = 256
 PHOTO_BYTES = 20 << 20
@@ -116,6 +116,25 @@ def check_photo_quota(photo, ann, anns_photos):
     call(paths[1], bea, photo, "image/png")
 
 
+def check_resend_with_full_quota():
+    """The files differ only at their ends, so they're the slowest to tell apart."""
+    cai = join("cai")
+
+    # With its title and its name, each file takes exactly 1/128 of the quota.
+    def send_number(number):
+        file = str(number).encode().rjust((512 << 10) - 2, b"\n")
+        return send_chart(cai, file, title="a", notes="", file_name="a")
+
+    charts = [send_number(number)[1] for number in range(128)]
+    try:
+        upload(cai, b"X", title="a", notes="", file_name="a")
+        raise AssertionError("a member kept over 64 MiB of charts")
+    except urllib.error.HTTPError as refusal:
+        assert refusal.code == 409 and "64 MiB" in json.load(refusal)["message"]
+    for number in [0, 127]:
+        assert send_number(number) == (200, charts[number])
+
+
 def main():
     emoji = [chr(0x1F400 + i) for i in range(64)]
     noise = [rng.choices(emoji, k=SIDE) for _ in range(SIDE)]
@@ -151,6 +170,7 @@ def main():
         assert call("/charts")["items"][0] == charts[-1]
         for chart, file in zip(charts, files):
             assert fetch(f"/charts/{chart['id']}/original") == file
+            assert send_chart(token, file) == (200, chart)
             family = call(f"/families/{chart['family_id']}")
             turned = transformed(chart["tile"]["rows"], chart["to_family"])
             assert turned == [list(row) for row in family["tile"]["rows"]]
@@ -169,6 +189,7 @@ def main():
         check_largest_layout(token)
         check_photo_in_most_pieces(token, photos)
         check_photo_quota(photo, token, photos)
+        check_resend_with_full_quota()
 
         server.terminate()
         assert server.wait(60) == 0, "the server didn't stop cleanly"
