@@ -40,7 +40,7 @@ To try it:
 | | `GET /charts/:id/original` | The file, as it was uploaded |
 | | `GET /charts/:id/photos` | Its photos. Add `/:photo_id` for the picture |
 | | `GET /healthz` | Whether the server is up |
-| Member | `POST /charts` | A multipart form with the file `chart`, a `title`, and optional `notes` and `repeat`. Any other file is refused |
+| Member | `POST /charts` | A multipart form with the file `chart`, a `title`, and optional `notes` and `repeat`. Any other file is refused. A resend gets 200 |
 | | `POST /charts/:id/photos` | The body is a JPEG, PNG, WebP or GIF, for the member's own chart |
 | | `DELETE /charts/:id/photos/:photo_id` | Their own photo, or for a moderator, anyone's |
 | | `POST /logout`, `DELETE /me` | A member who leaves keeps their charts, photos and credit |
@@ -58,7 +58,12 @@ It can have 256 rows of 256 stitches in 64 colors, in 512 KiB, and a photo can h
 can keep 10,000 charts, of 64 MiB in all with their titles and notes, and 1 GiB of photos.
 **These quotas are for each account, and anyone may join, so many accounts can fill the store.**
 
-Its **tile** is the smallest top left corner that repeats to give the whole chart. The edge may cut
+An upload is a **resend** if its member already has a chart with the same file, title, notes, and box or
+lack of one. It gets 200 in place of 201, with the oldest such chart. Nothing is saved, so it works
+even with a full quota. The file has to have the same name and the same bytes. Another member's copy,
+or the same stitches in another file, is a new chart, since every file and credit is kept.
+
+A chart's **tile** is the smallest top left corner that repeats to give the whole chart. The edge may cut
 the last repeat short, if two whole ones come before it. That's a guess, since a file doesn't say
 whether it's cut off. So `X..X..X` is read as `X..` and never as a 7-stitch tile, and its shift
 `XX..X..` is in another family, as is the same chart repeated twice. Those become near matches.
@@ -139,6 +144,9 @@ form, a grid and a box are read, and stop before a response is written.
   them on to be saved is only tested.
 - A chart's tile, transformation and family id are saved with the file that they were worked out
   from. The claim is on `State.add_chart`, which is the only way for another module to save a chart.
+- No route or job saves an upload if its member already has a chart with the same file, title, notes and
+  box. The lookup for a resend finds a chart just if there's such a one, and then finds the one with the
+  first id, which is the oldest. Responding with that chart is only tested.
 - Repeating an unmarked chart's tile gives back every stitch, and no narrower or shorter tile would
   do, apart from one that's cut off before its second repeat ends.
 - A box is accepted exactly if it's inside the chart. A whole number of the chart's tiles give the
@@ -181,6 +189,8 @@ form, a grid and a box are read, and stop before a response is written.
 - That an unmarked chart's box is all of its whole repeats and its step the smallest, and that a 409
   names the nearest counts. Layouts and their refusals are compared with a slow model.
 - That charts which were saved before there were boxes are as they were, on a real journal from then.
+- That a resend gets 200 and saves nothing, even with a full quota, and gets the oldest of three copies
+  in a real journal from before. Tries are also sent at the same time, and through crashes.
 - All that responses show, including lists and downloads.
 - That every family that fits is on exactly one page, even while others are being added.
 - That the search finds the near matches. It's compared with trying every placement of two-color

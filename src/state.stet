@@ -133,8 +133,31 @@ fn Chart.keeps(self, member_id: Str, upload: Upload) -> Bool {
     and @original.bytes == file.bytes
 }
 
+// Whether sending this upload would only make this chart again.
+spec fn is_resend_of(chart: Chart?, member_id: Str, upload: Upload) -> Bool {
+  Chart { title, notes, credit, original, analysis, uploaded_at: _ } = chart else return false
+  credit.member_id == member_id
+    and original == Original { file_name: upload.file_name, bytes: upload.file.bytes }
+    and (title, notes) == (upload.title, upload.notes)
+    and analysis.marked?.box == upload.file.analysis.marked?.box
+}
+
 // If the upload is a resend, returns the id of the oldest chart that it was saved as.
 pub fn State.first_saved_as(self, member_id: Str, upload: Upload) -> Text? {
+  claim if result is some(first) { is_resend_of(@charts.row(first), member_id, upload) }
+  claim every other: Text {
+    if is_resend_of(@charts.row(other), member_id, upload) {
+      result is some(first) and first <= other
+    }
+  }
+
+  // Whatever counts as a resend, nobody loses a file or a credit by it.
+  claim if result is some(first) {
+    @charts.row(first) is some(chart)
+      and chart.credit.member_id == member_id
+      and chart.original.bytes == upload.file.bytes
+  }
+
   for id in @charts.all_with_key(it => it.member_and_title, (member_id, upload.title)).keys() {
     if @charts.read(id, chart => chart.keeps(member_id, upload)) == true { return id }
   }
@@ -145,6 +168,10 @@ pub fn State.first_saved_as(self, member_id: Str, upload: Upload) -> Text? {
 // Other modules have no other way to save a chart. The claims are here and not among the rules
 // below, since reading the file again would hold up every other change.
 pub fn State.add_chart(edit self, tx: Tx, id: Str, upload: Upload) -> Chart {
+  // No upload is saved twice, since once it's saved, its next try is a resend.
+  proved require every other: Text { not is_resend_of(@charts.row(other), tx.user_id, upload) }
+  claim is_resend_of(@charts.row(id), tx.user_id, upload)
+
   claim @charts.row(id) is some(saved) and identical(saved, result)
   claim result.original.bytes == upload.file.bytes
   claim tx.members.get(tx.user_id) is some(member) and result.credit.name == member.name
