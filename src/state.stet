@@ -1,4 +1,6 @@
 // The stored data, and the rules that every change has to pass.
+import json
+import sha256
 import server/attachments
 import server/saved_state { Tx }
 import server/store
@@ -6,6 +8,7 @@ import ./analysis { Analysis, AnalyzedFile, is_analysis_of }
 import ./grid { Grid }
 import ./motif
 import ./overlay { Overlay }
+import ./repeat_box { RepeatBox }
 
 // A higher role includes the lower ones.
 pub const moderator_role = 1
@@ -48,16 +51,23 @@ fn Chart.bytes_sent(self) -> Int {
   title.size + notes.size + original.file_name.size + original.bytes.size
 }
 
+// Finds a resend without reading a member's other charts. A match is still compared in full.
+fn upload_hash(title: Str, notes: Str, box: RepeatBox?, file_name: Str, file: [u8]) -> [u8; 32] {
+  sha256.sha256(concat([json.encode((title, notes, box, file_name)), file]))
+}
+
 pub data ChartIndexes {
   member: store.Index<Text>,
-  member_and_title: store.Index<(Text, Text)>,
+  member_and_upload: store.Index<(Text, [u8; 32])>,
   family: store.Index<Text>,
 }
 
 pub ChartIndexes is store.Indexes<Text, Chart> {
   fn add_keys(edit self, _id: Text, chart: Chart) {
+    Original { file_name, bytes } = chart.original
+    hash = upload_hash(chart.title, chart.notes, chart.analysis.marked?.box, file_name, bytes)
     @member.add_amount(chart.credit.member_id, chart.bytes_sent())
-    @member_and_title.add((chart.credit.member_id, chart.title))
+    @member_and_upload.add((chart.credit.member_id, hash))
     @family.add(chart.analysis.family_id)
   }
 }
@@ -158,7 +168,9 @@ pub fn State.first_saved_as(self, member_id: Str, upload: Upload) -> Text? {
       and chart.original.bytes == upload.file.bytes
   }
 
-  for id in @charts.all_with_key(it => it.member_and_title, (member_id, upload.title)).keys() {
+  Upload { title, notes, file_name, file } = upload
+  hash = upload_hash(title, notes, file.analysis.marked?.box, file_name, file.bytes)
+  for id in @charts.all_with_key(it => it.member_and_upload, (member_id, hash)).keys() {
     if @charts.read(id, chart => chart.keeps(member_id, upload)) == true { return id }
   }
 
