@@ -134,44 +134,40 @@ four at a time, so allow at least 80 MiB of memory for it. An upload is held in 
 
 ## How sure it is
 
-The proofs are about calls that return, and take the store's tables on trust. They leave out how a
-form, a grid and a box are read, and stop before a response is written.
+The proofs cover the code that works out an answer or changes what's saved, provided that it
+finishes. They take the store on trust. Three things are only tested, for every rule below: reading
+a request (its form, grid and box), passing what was read to the proved code, and showing the answer.
 
 **Proved**
-- No route or job changes or removes a saved chart or family. That includes a chart's file, its
-  credit and which family it's in. A chart is credited to the id and name of the member who uploads it.
-- A form is accepted only if it has just one file, whose name and bytes are taken unchanged. Passing
-  them on to be saved is only tested.
-- A chart's tile, transformation and family id are saved with the file that they were worked out
-  from. The claim is on `State.add_chart`, which is the only way for another module to save a chart.
-- No route or job saves an upload if its member already has a chart with the same file, title, notes and
-  box. The lookup for a resend finds a chart just if there's such a one, and then finds the one with the
-  first id, which is the oldest. Responding with that chart is only tested.
+- A saved chart or family is never changed or removed. That includes a chart's file, its credit and
+  which family it's in. A chart is credited to the id and name of the member who uploads it.
+- A form is accepted only if it has exactly one file, whose name and bytes are taken unchanged.
+- A chart's tile, transformation and family id are saved with the file that they were worked out from.
+- An upload isn't saved if its member already has a chart with the same file, title, notes and box.
+  It's taken for a resend only then, and is matched with the oldest such chart. Which is oldest goes
+  by the charts' ids, whose order is checked at every change.
 - Repeating an unmarked chart's tile gives back every stitch, and no narrower or shorter tile would
   do, apart from one that's cut off before its second repeat ends.
-- A box is accepted exactly if it's inside the chart. A whole number of the chart's tiles give the
-  box, and no narrower or shorter tile would do. A marked chart's step is the fewest columns, and the
-  fewest rows, that give the box's.
-- Every tile has a standard tile. The stated transformation gives it exactly, and neither merges nor
-  splits a color.
+- A box is accepted if it's inside the chart, and refused if not. A whole number of the chart's tiles
+  give the box, and no narrower or shorter tile would do.
+- The transformation stated for a chart turns its tile exactly into its family's tile, and neither
+  merges nor splits a color.
 - Two charts get the same family id if one's repeat can be recolored, mirrored and shifted into the
-  other's (`copies_share_a_family`). A box may hold any whole number of repeats, with anything drawn
-  around it. In each direction, an unmarked chart has to show at least two whole repeats, or exactly
-  one that doesn't look like a shorter repeat cut off. The id depends on the file and the box alone,
-  so the order of uploads can't change it.
-- A layout has exactly the stitches and rows that were asked for, and is refused just if a count isn't
-  the edges and one or more whole steps. Its edges are the chart's, and between them the box goes
-  round and round (`layout_is_unbroken`). Flat, at the chart's own size, it's the chart. Writing it in
-  the uploader's symbols is only tested, and so is that a step is a whole number of tiles.
-- The filter for the list of charts accepts just the stitch counts that a layout does. Applying it
-  to the list is only tested.
-- Each family on a page for a stitch count is a saved one, and its `repeats` times its width is that
-  count. The page's filter rejects only the families that don't fit. Splitting the list into pages is
-  only tested.
-- When two charts are compared and found near, the `differences` are exactly the stitches that the
-  transformation gets wrong, each once, and are within the three limits above. Saving and showing
-  that result is only tested.
-- No route or job removes a near match, or changes anything but its review. Only a moderator or an
+  other's. A box may hold any whole number of repeats, with anything drawn around it. In each
+  direction, an unmarked chart has to show at least two whole repeats, or exactly one that doesn't
+  look like a shorter repeat cut off. The id depends on the file and the box alone, so the order of
+  uploads can't change it.
+- A layout has exactly the stitches and rows that were asked for. Its edges are the chart's, and
+  between them the box goes round and round. Flat, at the chart's own size, it's the chart.
+- A layout is made if each count is the edges and one or more whole steps, and is refused if not.
+  Two things are only tested: that the step used is the smallest, so that no count that fits is
+  refused, and that the list of charts for a stitch count goes by the same rule.
+- Every family listed for a stitch count is a saved one, and its `repeats` times its width is that
+  count. No family that fits is filtered out. Splitting the list into pages is only tested.
+- When two charts are found to be near, the `differences` are exactly the stitches that the
+  transformation gets wrong, each once, and are within the three limits above. Choosing which part of
+  each chart to compare, and saving the result, are only tested.
+- A near match is never removed, and nothing in it changes but its review. Only a moderator or an
   admin changes a review, and it then has their id. That it has their name, and the verdict that they
   sent, is only tested.
 
@@ -184,14 +180,14 @@ form, a grid and a box are read, and stop before a response is written.
 - Only a chart's uploader adds its photos, and a member's charts are within their quota.
 
 **Only tested**
-- Reading a file as a grid and a field as a box, and hashing a standard tile to its id.
+- Reading a file as a grid and a field as a box, and hashing a family's tile to its id.
 - That what's drawn around a box makes no difference to a near match.
-- That an unmarked chart's box is all of its whole repeats and its step the smallest, and that a 409
-  names the nearest counts. Layouts and their refusals are compared with a slow model.
+- That an unmarked chart's box is all of its whole repeats, that a step is a whole number of tiles,
+  and that a 409 names the nearest counts. Layouts and their refusals are compared with a slow model.
 - That charts which were saved before there were boxes are as they were, on a real journal from then.
 - That a resend gets 200 and saves nothing, even with a full quota, and gets the oldest of three copies
   in a real journal from before. Tries are also sent at the same time, and through crashes.
-- All that responses show, including lists and downloads.
+- All that responses show, including lists, downloads and a layout's symbols.
 - That every family that fits is on exactly one page, even while others are being added.
 - That the search finds the near matches. It's compared with trying every placement of two-color
   tiles, and with planted mistakes in random tiles and in checks of up to eight colors.
