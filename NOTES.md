@@ -1,11 +1,7 @@
 # Notes
 
 ## Open questions
-- **Should a resend also cover another member's copy, or the same stitches in another file?** The
-  ticket on resends compares only stitches, symbols, title, notes and box. But dropping such an upload
-  would lose a credit or a file, against rule 1 and SPEC.md. So it's saved, with 201, if it's from
-  another member, or if its file has other bytes (even just line endings) or another name. The name
-  counts because the file downloads under it.
+None.
 
 ## Rules that must always hold
 1. My file downloads exactly as I sent it, with my name on it, however many copies there are, and

@@ -17,6 +17,9 @@ To make a second admin, restart it on the same data with another `ADMIN_NAME` an
 The name has to be one that no member has, and that no admin has had. An admin may leave while
 another remains, and the last one gets 409 `last_admin`.
 
+Two members' names can look alike, as `aino` does with a Latin or a Cyrillic `a`. A credit's
+`member_id` tells them apart.
+
 To try it:
 
     TOKEN=$(curl -s 127.0.0.1:8080/join --json '{"name": "ann", "password": "a long password"}' |
