@@ -199,3 +199,31 @@ test "whatever fails, a try that's acknowledged names the one chart that's kept"
     }
   })
 }
+
+test "a form with an unknown field is refused, and is never a resend" {
+  with_server(() => {
+    ann = sign_up("ann")
+    for (name, value) in [("note", "Blue on white"), ("Repeat", "1,0,8,2"), ("yarn", "")] {
+      refused = post_form(ann, Cuff { repeat: none }.parts() + [:field(name, value)])
+      expect refused.status() == 400 and refused.text_at("error") == "unknown_field"
+      expect refused.text_at("message").contains("title, notes and repeat")
+    }
+
+    expect library_size() == 0
+    cuff = Cuff { notes: "Blue on white" }
+    chart = send_cuff(ann, cuff)
+    expect chart.status() == 201 and chart.text_at("notes") == "Blue on white"
+    expect chart.json_at("repeat") == `{"left":1,"top":0,"width":8,"height":2}`
+
+    again = post_form(ann, cuff.parts() + [:field("yarn", "")])
+    expect again.status() == 400 and again.text_at("error") == "unknown_field"
+  })
+}
+
+test "a form that was refused can be corrected under the same key" {
+  with_server(() => {
+    ann = under_key(sign_up("ann"), "cuff")
+    expect post_form(ann, Cuff {}.parts() + [:field("note", "Blue on white")]).status() == 400
+    expect send_cuff(ann, Cuff { notes: "Blue on white" }).status() == 201
+  })
+}
