@@ -156,14 +156,33 @@ fn refusal(problem: chart_text.Problem) -> error.Error {
   error.bad_request(reason, code: "bad_chart")
 }
 
-fn add_chart(caller: SignedIn<Text>, request: Request, form: multipart.Form) -> Response {
+data ChartForm { title: Title, notes: Notes, original: Original, box: RepeatBox? }
+
+spec fn has_field(form: ChartForm, name: Str, value: Str) -> Bool {
+  match name {
+    "title" => form.title == value
+    "notes" => form.notes == value
+    "repeat" => value == "" or (form.box is not none and form.box == repeat_box.parse(value))
+    else => false
+  }
+}
+
+fn read_form(form: multipart.Form) -> ChartForm {
+  // No text field is accepted and then dropped.
+  claim if succeeds {
+    every field in form.fields.all { has_field(result, field.0, field.1) }
+  }
+
   (sent_title, sent_notes) = (form.fields.get("title") else "", form.fields.get("notes") else "")
   title = error.check_field("title", Title.of(sent_title), "must have 1 to 200 characters")
   notes = error.check_field("notes", Notes.of(sent_notes), "can have at most 10,000 characters")
-  Original { file_name, bytes } = original_in(form)
-  box = box_in(form)
+  ChartForm { title, notes, original: original_in(form), box: box_in(form) }
+}
+
+fn add_chart(caller: SignedIn<Text>, request: Request, form: multipart.Form) -> Response {
+  ChartForm { title, notes, original, box } = read_form(form)
   file = request.compute(() => {
-    analyze(bytes, box) catch e {
+    analyze(original.bytes, box) catch e {
       match e {
         chart_text.Problem(problem) => fail refusal(problem)
         BoxOutsideChart(_) => fail bad_repeat()
@@ -171,7 +190,7 @@ fn add_chart(caller: SignedIn<Text>, request: Request, form: multipart.Form) -> 
     }
   })
 
-  upload = Upload { title, notes, file_name, file }
+  upload = Upload { title, notes, file_name: original.file_name, file }
   database.write(request, caller, (state, tx) => {
     // The check is in the same change as the save, so two tries at once can't both be the first.
     if state.first_saved_as(tx.user_id, upload) is some(first_id) {
