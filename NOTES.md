@@ -64,7 +64,8 @@ None.
 - A pair of families is suggested once, whatever is decided. Any moderator can change a decision,
   and only the latest is kept.
 - A chart's title and notes can't be edited. A title has 1 to 200 characters, and notes up to 10,000.
-- A form's text fields other than `title`, `notes` and `repeat` are ignored.
+- `unknown_field` comes before a bad title, notes, file or box, so `Title`, or `chart` sent as text,
+  gets it too. A browser's file input that was left empty isn't a field or a file.
 - A name is free again once its member leaves, so a credit also has the member's id.
 - A character is what a person sees as one, so "ä" is one color however it's encoded. Tabs and
   invisible stitches are refused. So is a chart with two symbols that differ only by an invisible

@@ -43,7 +43,7 @@ To try it:
 | | `GET /charts/:id/original` | The file, as it was uploaded |
 | | `GET /charts/:id/photos` | Its photos. Add `/:photo_id` for the picture |
 | | `GET /healthz` | Whether the server is up |
-| Member | `POST /charts` | A multipart form with the file `chart`, a `title`, and optional `notes` and `repeat`. Any other file is refused. A resend gets 200 |
+| Member | `POST /charts` | A multipart form with the file `chart`, a `title`, and optional `notes` and `repeat`. Any other file is refused, and any other text field, even an empty one, gets 400 `unknown_field`. A resend gets 200 |
 | | `POST /charts/:id/photos` | The body is a JPEG, PNG, WebP or GIF, for the member's own chart |
 | | `DELETE /charts/:id/photos/:photo_id` | Their own photo, or for a moderator, anyone's |
 | | `POST /logout`, `DELETE /me` | A member who leaves keeps their charts, photos and credit |
@@ -144,7 +144,8 @@ a request (its form, grid and box), passing what was read to the proved code, an
 **Proved**
 - A saved chart or family is never changed or removed. That includes a chart's file, its credit and
   which family it's in. A chart is credited to the id and name of the member who uploads it.
-- A form is accepted only if it has exactly one file, whose name and bytes are taken unchanged.
+- A form is accepted only if it has exactly one file, whose name and bytes are taken unchanged. Each
+  of its text fields is taken as the title, the notes or the box, so none is dropped.
 - A chart's tile, transformation and family id are saved with the file that they were worked out from.
 - An upload isn't saved if its member already has a chart with the same file, title, notes and box.
   It's taken for a resend only then, and is matched with the oldest such chart. Which is oldest goes

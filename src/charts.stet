@@ -173,6 +173,12 @@ fn read_form(form: multipart.Form) -> ChartForm {
     every field in form.fields.all { has_field(result, field.0, field.1) }
   }
 
+  for (name, _) in form.fields.all {
+    if name is not "title" | "notes" | "repeat" {
+      fail error.bad_request("the text fields are title, notes and repeat", code: "unknown_field")
+    }
+  }
+
   (sent_title, sent_notes) = (form.fields.get("title") else "", form.fields.get("notes") else "")
   title = error.check_field("title", Title.of(sent_title), "must have 1 to 200 characters")
   notes = error.check_field("notes", Notes.of(sent_notes), "can have at most 10,000 characters")
