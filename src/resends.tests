@@ -227,3 +227,28 @@ test "a form that was refused can be corrected under the same key" {
     expect send_cuff(ann, Cuff { notes: "Blue on white" }).status() == 201
   })
 }
+
+fn conflict_in(reply: Reply) -> Text {
+  expect reply.status() == 409 and reply.header("x-key-conflict") == reply.text_at("error")
+  reply.text_at("error")
+}
+
+test "under a used key, only a resend is already done" {
+  with_server(() => {
+    member = sign_up("ann")
+    (ann, checked) =
+      (under_key(member, "cuff"), Cuff { file: "X.\n.X", title: "Check", repeat: none })
+    cuff = Cuff { repeat: none }
+    expect send_cuff(ann, cuff).status() == 201
+    if each(false, true) {
+      send_sigterm()
+      start([])
+    }
+
+    expect conflict_in(send_cuff(ann, checked)) == "key_reused"
+    expect conflict_in(send_cuff(ann, Cuff { ..cuff, notes: "Blue on white" })) == "key_reused"
+    expect conflict_in(send_cuff(ann, cuff)) == "already_done"
+    expect library_size() == 1
+    expect send_cuff(under_key(member, "check"), checked).status() == 201
+  })
+}
