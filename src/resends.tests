@@ -252,3 +252,75 @@ test "under a used key, only a resend is already done" {
     expect send_cuff(under_key(member, "check"), checked).status() == 201
   })
 }
+
+type Change = unchanged | file_name | file | title | notes | repeat
+
+table cuff_with(change: Change) -> Cuff {
+  :unchanged => Cuff {}
+  :file_name => Cuff { file_name: "wrist.txt" }
+  :file      => Cuff { file: "oX...X...o\r\noXX..XX..o" }
+  :title     => Cuff { title: "Wrist" }
+  :notes     => Cuff { notes: "Blue on white" }
+  :repeat    => Cuff { repeat: none }
+}
+
+type OneOfTwo = Int where 0 <= it <= 1
+data Attempt { member: OneOfTwo, key: OneOfTwo, change: Change }
+
+test "an upload is called saved or done only if its member has saved all of it" (
+  attempts: [Attempt; 10],
+) {
+  with_server(() => {
+    members = ["ann", "bea"].map(name => sign_up(name))
+    var saved = List<Attempt>()
+    for attempt in attempts {
+      Attempt { member, key, change } = attempt
+      is_saved = saved.any(earlier => earlier.member == member and earlier.change == change)
+      reply = send_cuff(under_key(members[member], "key-{key}"), cuff_with(change))
+      if saved.any(earlier => earlier.member == member and earlier.key == key) {
+        expect conflict_in(reply) == if is_saved { "already_done" } else { "key_reused" }
+      } else {
+        expect reply.status() == if is_saved { 200 } else { 201 }
+        if not is_saved { saved.push(attempt) }
+      }
+    }
+
+    expect library_size() == saved.size
+  })
+}
+
+// Sends two different uploads, twice each, all at once and under one key.
+fn race_for_key(member: TestClient) -> List<Reply> {
+  tasks.map_index(4, i => send_cuff(under_key(member, "cuff"), Cuff { title: "Cuff {i % 2}" }))
+}
+
+test "of uploads that race for a key, only the winner's twin is already done" {
+  with_server(() => {
+    ann = sign_up("ann")
+    replies = simulate(only: [], () => race_for_key(ann))
+    winner = replies.find_where(reply => reply.status() == 201) else panic("one is saved")
+    for i, reply in replies {
+      if i == winner { continue }
+      expect conflict_in(reply) == if i % 2 == winner % 2 { "already_done" } else { "key_reused" }
+    }
+
+    expect library_size() == 1
+  })
+}
+
+test "whatever fails, an upload that's called done is kept" {
+  with_server(() => {
+    ann = sign_up("ann")
+    replies = simulate(() => race_for_key(ann))
+    power_loss()
+    start([])
+
+    expect library_size() <= 1
+    for i, reply in replies {
+      if reply.end is :status(201)
+          or (reply.end is :status(409) and reply.contains("already_done")) {
+        expect anonymous().get("/charts").text_at("items.0.title") == "Cuff {i % 2}"
+      }
+    }
+  })
+}
