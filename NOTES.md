@@ -34,6 +34,9 @@ None.
 16. The charts listed for my stitch count are exactly those that I can lay out at it.
 17. However often I send the same upload, it's in the library once, even if two tries arrive at the
     same time. (Copies that were saved before this rule stay.)
+18. If I'm told that my upload is saved or already done, the library has everything that I sent in
+    it. (This is about charts. A photo that's been removed still gets its first response under its
+    old key, which the owner has left so.)
 
 ## Other rules
 - An upload is a resend if its member already has a chart with the same file (name and bytes), title,
@@ -53,9 +56,8 @@ None.
 - A moderator's yes links two families as variants, and never merges them.
 - A quarter turn isn't the same motif.
 - Anyone may join, up to 600 an hour from one address, and nobody can ban a member.
-- An upload that's sent again under the `idempotency-key` that saved it isn't saved twice. A chart
-  gets 409, and a photo gets the first response. A resend doesn't use up a new key, so it gets 200
-  under that key each time.
+- A photo that's sent again under the `idempotency-key` that saved it gets the first response. Under a
+  key that anything but a chart has used, a chart gets `key_reused`, even if it's a resend.
 - Photos stay stored as they were sent, so the data folder and its backups hold their hidden records.
 - A photo with no image data, or with stray bytes between its parts, counts as damaged. Exif data that
   can't be read is just left out.

@@ -66,6 +66,10 @@ lack of one. It gets 200 in place of 201, with the oldest such chart. Nothing is
 even with a full quota. The file has to have the same name and the same bytes. Another member's copy,
 or the same stitches in another file, is a new chart, since every file and credit is kept.
 
+An upload that's saved uses up its `idempotency-key`, if it has one, for a day. Under that key a resend
+gets 409 `already_done`, and any other upload gets 409 `key_reused` and isn't saved. A resend or a
+refused form doesn't use up a new key.
+
 A chart's **tile** is the smallest top left corner that repeats to give the whole chart. The edge may cut
 the last repeat short, if two whole ones come before it. That's a guess, since a file doesn't say
 whether it's cut off. So `X..X..X` is read as `X..` and never as a 7-stitch tile, and its shift
@@ -191,6 +195,7 @@ a request (its form, grid and box), passing what was read to the proved code, an
 - That charts which were saved before there were boxes are as they were, on a real journal from then.
 - That a resend gets 200 and saves nothing, even with a full quota, and gets the oldest of three copies
   in a real journal from before. Tries are also sent at the same time, and through crashes.
+- That under a used key only a resend is called done, also when uploads race for it and through crashes.
 - All that responses show, including lists, downloads and a layout's symbols.
 - That every family that fits is on exactly one page, even while others are being added.
 - That the search finds the near matches. It's compared with trying every placement of two-color

@@ -197,6 +197,28 @@ fn add_chart(caller: SignedIn<Text>, request: Request, form: multipart.Form) -> 
   })
 
   upload = Upload { title, notes, file_name: original.file_name, file }
+  save_once(caller, request, upload) catch e {
+    // The server library keeps nothing of a form, so under a key that one has used, it calls any
+    // other done too. A chart is never removed, so it's safe to look for it after the write.
+    if e.server_kind() is :response_not_kept
+        and database.read(request, state => state.first_saved_as(caller.id, upload)) is none {
+      fail key_reused()
+    }
+
+    fail e
+  }
+}
+
+// This matches the server library's own refusal, which a photo gets.
+fn key_reused() -> error.Error {
+  reason: error.Sentence = "this key was already used for a different request"
+  error.with_server_kind(
+    error.new_with_cause(409, reason, :key_conflict, "key_reused"),
+    :key_reused,
+  )
+}
+
+fn save_once(caller: SignedIn<Text>, request: Request, upload: Upload) -> Response {
   database.write(request, caller, (state, tx) => {
     // The check is in the same change as the save, so two tries at once can't both be the first.
     if state.first_saved_as(tx.user_id, upload) is some(first_id) {
