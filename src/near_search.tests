@@ -1,7 +1,7 @@
 import random
 import tasks
 import server/scenarios { Reply, day, kill, move_clock, power_loss, start, wait }
-import ./grid { Grid }
+import ./grid { Color, Grid, Side }
 import ./repeat_box { RepeatBox }
 import ./samples { Frame, Sample, analysis_for, repeated }
 import ./scenes {
@@ -288,4 +288,28 @@ test "a marked copy shares a family with an unmarked one, or is a near match" (
     other = draw_copy(repeat, edit rng)
     expect marked.family_id == other.family_id or compare("a", marked, "b", other) is not none
   }
+}
+
+// Two charts on a checked ground, which are one stitch apart once one is mirrored and shifted.
+fn checks(side: Side, dots: Int) -> List<Text> {
+  var first = Grid.filled_by(side, side, (x, y) => Color((x + y) % 2))
+  for i in 0..dots { first.rows[(i * i + 3) % side][7 * i % side] = 2 }
+
+  var second = Placement { mirror: :both, left: side - 7, up: side - 7 }.lay(first, side, side)
+  second.rows[0][0] = 1
+  [first, second].map(chart => chart.lines([".", "X", "o"]).join("\n"))
+}
+
+test "copies on a checked ground are shown one stitch apart" {
+  set_time_limit(120s)
+  with_server(() => {
+    ann = sign_up("ann")
+    (side, dots) = each((24, 12), (60, 20), (80, 20), (20, 6), (20, 12))
+    (files, first) = (checks(side, dots), each(0, 1))
+    for file in [files[first], files[1 - first]] { _ = upload(ann, file) }
+    expect ann.get("/families").int_at("items.size") == 2
+
+    queue = settled_queue()
+    expect queue.int_at("items.size") == 1 and queue.int_at("items.0.differences.size") == 1
+  })
 }
