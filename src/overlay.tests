@@ -39,17 +39,19 @@ test "a sparse motif isn't near a plain background" {
     is none
 }
 
-// The model tries every placement and both ways of pairing two colors.
-fn fewest_differences(tile: Grid, target: Grid) -> Int {
+// The model tries every placement and each of these ways to pair the colors.
+fn fewest_differences(tile: Grid, target: Grid, pairings: [List<Color>]) -> Int {
   var fewest = target.width * target.height
   for mirror in Mirror.all {
     for up in 0..tile.height {
       for left in 0..tile.width {
         placed =
           Placement { mirror, left, up }.lay(tile, target.width, target.height).rows.flatten()
-        var unequal = 0
-        for at, color in target.rows.flatten() { unequal += Int(placed[at] != color) }
-        fewest = min(fewest, min(unequal, placed.size - unequal))
+        for becomes in pairings {
+          var unequal = 0
+          for at, color in target.rows.flatten() { unequal += Int(becomes[placed[at]] != color) }
+          fewest = min(fewest, unequal)
+        }
       }
     }
   }
@@ -64,7 +66,7 @@ test "it finds what trying every placement finds" (placement: Placement, seed: u
   mistakes = List.filled_by(rng.below(8), _ => (rng.below(exact.width), rng.below(exact.height)))
   target = flipped(exact, mistakes)
 
-  fewest = fewest_differences(tile, target)
+  fewest = fewest_differences(tile, target, [[0, 1], [1, 0]])
   expected = if fewest <= allowed_differences(target) { some(fewest) } else { none }
   expect find(tile, target)?.differences.size == expected
 }
@@ -140,4 +142,38 @@ test "a copy that's well within the limits is found, however regular its blocks"
   })
 
   expect differences(tile, target) is some(found) and found.size <= mistakes.size
+}
+
+// Dots in a third color don't change a check's outline, so every placement looks promising.
+fn dotted_check(edit rng: random.Rng, width: Side, height: Side, dots: Int) -> Grid {
+  var chart = Grid.filled_by(width, height, (x, y) => Color((x + y) % 2))
+  for _ in 0..dots { chart.rows[rng.below(height)][rng.below(width)] = 2 }
+  chart
+}
+
+test "on a checked ground, it finds what trying every placement finds" (
+  placement: Placement,
+  seed: u64,
+) {
+  var rng = random.new(seed)
+  (width, height, dots) = (10 + 2 * rng.below(5), 10 + 2 * rng.below(5), rng.below(14))
+  tile = dotted_check(edit rng, width, height, dots)
+  var target = placement.lay(tile, width + rng.below(4), height + rng.below(4))
+  for _ in 0..rng.below(1 + rng.below(24)) {
+    target.rows[rng.below(target.height)][rng.below(target.width)] = Color(rng.below(3))
+  }
+
+  pairings: List<List<Color>> = [[0, 1, 2], [0, 2, 1], [1, 0, 2], [1, 2, 0], [2, 0, 1], [2, 1, 0]]
+  fewest = fewest_differences(tile, target, pairings)
+  expected = if fewest <= allowed_differences(target) { some(fewest) } else { none }
+  expect find(tile, target)?.differences.size == expected
+}
+
+test "at 80 by 80, even the last placement is tried" {
+  set_time_limit(120s)
+  var rng = random.new(1)
+  tile = dotted_check(edit rng, 80, 80, each(6, 12, 40))
+  var target = Placement { mirror: :both, left: 79, up: 79 }.lay(tile, 80, 80)
+  target.rows[79][79] = 3
+  expect differences(tile, target) == [(79, 79)]
 }
