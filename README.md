@@ -85,10 +85,14 @@ stitches, 1 in 4 of those that aren't the commonest color, and 16 in all. `diffe
 counting from 0 at the top left. Failing that, a chart that looks cut off is read as whole repeats,
 and compared with one whose repeat is then the same size.
 
+Where neither chart, or its box if it has one, is over **80 stitches or 80 rows,** every mirror and
+shift is considered, and the one that leaves the fewest differences is shown. The colors are paired
+greedily, so a pair can be missed only if it has over half of the differences allowed. The work on a
+larger pair is limited. If its charts are nearly the same at very many placements, as on a checked
+ground, it can be missed, or shown with more differences than it needs.
+
 The search runs in the background, and takes about a quarter of a second for a new chart among
-1,500, but up to a second for each pair of the largest. It pairs the colors greedily, so it can miss
-a pair that has over half of the differences allowed. Its work on a pair is limited, so it can also
-miss two charts that are nearly the same at very many placements.
+1,500, but up to a few seconds for each of the slowest pairs.
 
 A chart's search takes the earlier charts oldest first, and stops while ten of its near matches are
 undecided. It goes on as moderators decide them, and until then isn't counted in `charts_waiting`.
@@ -198,8 +202,9 @@ a request (its form, grid and box), passing what was read to the proved code, an
 - That under a used key only a resend is called done, also when uploads race for it and through crashes.
 - All that responses show, including lists, downloads and a layout's symbols.
 - That every family that fits is on exactly one page, even while others are being added.
-- That the search finds the near matches. It's compared with trying every placement of two-color
-  tiles, and with planted mistakes in random tiles and in checks of up to eight colors.
+- That the search finds the near matches, at their fewest differences. It's compared with trying every
+  placement of two-color tiles and of dotted checks, and with planted mistakes in random tiles and in
+  checks of up to eight colors.
 - That exact copies which look cut off, and so are in different families, are found as a near match.
 - That a pair of charts is still compared after a crash, when they're uploaded at the same time, and
   when the clock has stepped back.

@@ -7,7 +7,11 @@ import ./transformation { Mirror, Placement, Recoloring, Transformation, color_a
 
 const max_differences = 16
 
-// These bound the time for two large, almost regular grids, where every placement looks promising.
+// Up to this many stitches and rows, no placement is skipped.
+const max_side_searched_in_full = 80
+
+// Past that size, these bound the time for almost regular grids, where every placement looks
+// promising.
 const max_placements_tried = 64
 const max_stitches_screened = 32 << 20
 
@@ -89,12 +93,13 @@ pub fn find(tile: Grid, target: Grid) -> Overlay? {
   require tile.fits_in(target)
   claim if result is some(overlay) { is_near_match(overlay, tile, target) }
 
+  is_large = max(target.width, target.height) > max_side_searched_in_full
   var best: Overlay? = none, allowed = allowed_differences(target)
   var tried = 0, screened = 0
   for placement in likely_placements(tile, target, allowed) {
     invariant are_few(allowed, target)
 
-    if tried == max_placements_tried or screened > max_stitches_screened { break }
+    if is_large and (tried == max_placements_tried or screened > max_stitches_screened) { break }
 
     // A check or stripes in several colors have the same outline at many wrong placements.
     if clashes.rule_out(tile, placement, target, allowed, edit screened) { continue }
