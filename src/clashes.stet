@@ -3,18 +3,31 @@
 import ./grid { Color, Grid, max_colors }
 import ./transformation { Placement }
 
-// Of the stitches so far in one color, those that aren't part of a clash. They all lie on `color`.
-data Unpaired { color: Color = 0, count: Int = 0 }
+// The stitches so far that aren't part of a clash. No two of them clash, so those in one of the
+// tile's colors all lie on one of the target's, which no others do.
+type Unpaired {
+  counts: [Int; max_colors] = [0; max_colors],  // by the tile's color
+  target_colors: [Color; max_colors] = [0; max_colors],
+  tile_colors: [Color; max_colors] = [0; max_colors],
+}
 
 // Returns whether the new stitch clashes with one of these. No stitch is part of two clashes.
-inline fn Unpaired.add(edit self, color: Color) -> Bool {
-  if @count > 0 and @color != color {
-    @count -= 1
+inline fn Unpaired.add(edit self, from: Color, to: Color) -> Bool {
+  if @counts[from] > 0 {
+    is_split = @target_colors[from] != to
+    @counts[from] += if is_split { -1 } else { 1 }
+    return is_split
+  }
+
+  other = @tile_colors[to]
+  if @counts[other] > 0 and @target_colors[other] == to {
+    @counts[other] -= 1
     return true
   }
 
-  @color = color
-  @count += 1
+  @counts[from] = 1
+  @target_colors[from] = to
+  @tile_colors[to] = from
   false
 }
 
@@ -27,15 +40,12 @@ pub fn rule_out(
   limit: Int,
   edit stitches_read: Int,
 ) -> Bool {
-  var in_tile = [Unpaired {}; max_colors], in_target = [Unpaired {}; max_colors]
-  var splits = 0, merges = 0
+  var unpaired = Unpaired {}, clashes = 0
   for y, row in target.rows {
     for x, to in row {
       stitches_read += 1
-      from = placement.stitch(tile, x, y)
-      if in_tile[from].add(to) { splits += 1 }
-      if in_target[to].add(from) { merges += 1 }
-      if splits > limit or merges > limit { return true }
+      if unpaired.add(placement.stitch(tile, x, y), to) { clashes += 1 }
+      if clashes > limit { return true }
     }
   }
 

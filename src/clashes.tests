@@ -11,6 +11,11 @@ test "a color that's split or merged counts as a wrong stitch" {
   expect not is_ruled_out(grid_of(tile), Placement {}, grid_of(target), 1)
 }
 
+test "splits and merges add up" {
+  (tile, target) = (grid_of("XX..OOX."), grid_of("XX..X.OO"))
+  expect is_ruled_out(tile, Placement {}, target, 2)
+}
+
 // The model tries every way to pair four colors.
 fn fewest_wrong(placed: Grid, target: Grid) -> Int {
   var fewest = target.width * target.height
