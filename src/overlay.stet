@@ -194,13 +194,17 @@ fn lay_over(tile: Grid, placement: Placement, target: Grid) -> Overlay {
 fn pair_colors(placed: Grid, target: Grid) -> List<Recoloring> {
   claim is_one_to_one(result)
 
-  var counts = Map<Recoloring, Int>()
+  var counts = [[0; max_colors]; max_colors], pairs = List<Recoloring>()
   for y, row in target.rows {
-    for x, to in row { counts.increment(Recoloring { from: placed.rows[y][x], to }) }
+    for x, to in row {
+      from = placed.rows[y][x]
+      if counts[from][to] == 0 { pairs.push(Recoloring { from, to }) }
+      counts[from][to] += 1
+    }
   }
 
   var colors = List<Recoloring>()
-  for pair in counts.keys().sorted_by(key => -counts[key]) {
+  for pair in pairs.sorted_by(key => -counts[key.from][key.to]) {
     if not colors.any(known => known.from == pair.from or known.to == pair.to) { colors.push(pair) }
   }
 
