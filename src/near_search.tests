@@ -313,3 +313,20 @@ test "copies on a checked ground are shown one stitch apart" {
     expect queue.int_at("items.size") == 1 and queue.int_at("items.0.differences.size") == 1
   })
 }
+
+test "a chart that looks cut off is near its flawed copy, whichever came first" {
+  with_server(() => {
+    ann = sign_up("ann")
+    (a, b) = ("........./X...X...X/.........", "....X..../XX...X.../.........")
+    if each(false, true) { _ = upload_rows(ann, b) }
+    (from, to) = (upload_rows(ann, a), upload_rows(ann, b))
+    expect (from.int_at("tile.width"), from.int_at("tile.height")) == (4, 3)
+    expect (to.int_at("tile.width"), to.int_at("tile.height")) == (9, 3)
+
+    queue = settled_queue()
+    expect queue.int_at("items.size") == 1
+    expect queue.text_at("items.0.from.chart_id") == from.text_at("id")
+    expect queue.text_at("items.0.to.chart_id") == to.text_at("id")
+    expect queue.json_at("items.0.differences") == `[{"x":4,"y":0}]`
+  })
+}
