@@ -133,6 +133,13 @@ fn compare(a_id: Str, a: Analysis, b_id: Str, b: Analysis) -> NearMatch? {
   }
 }
 
+// Whether two charts are near, and by how many stitches, doesn't depend on which came first.
+pub proof fn order_is_ignored(a_id: Str, a: Analysis, b_id: Str, b: Analysis) {
+  require a.family_id != b.family_id
+  claim compare(a_id, a, b_id, b)?.overlay.differences.size
+    == compare(a_id, b, b_id, a)?.overlay.differences.size
+}
+
 // Charts are compared as they were drawn, and not by their families' tiles, since a standard shift
 // would move the edge of a cut-off repeat into the middle.
 fn lay_tile(chart: Analysis, over: Analysis) -> Overlay? {
