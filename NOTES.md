@@ -37,6 +37,7 @@ None.
 18. If I'm told that my upload is saved or already done, the library has everything that I sent in
     it. (This is about charts. A photo that's been removed still gets its first response under its
     old key, which the owner has left so.)
+19. Whether two charts are a near match never depends on which came first.
 
 ## Other rules
 - An upload is a resend if its member already has a chart with the same file (name and bytes), title,
@@ -63,6 +64,8 @@ None.
   can't be read is just left out.
 - A photo's background color and pixel density are kept, since they can change how it looks. Its
   orientation is taken from Exif, and never from XMP.
+- If each of two charts can cover the other, the way round with fewer differences is shown. In a tie,
+  it's from the older chart to the newer.
 - A pair of families is suggested once, whatever is decided. Any moderator can change a decision,
   and only the latest is kept.
 - A chart's title and notes can't be edited. A title has 1 to 200 characters, and notes up to 10,000.

@@ -179,6 +179,7 @@ a request (its form, grid and box), passing what was read to the proved code, an
 - When two charts are found to be near, the `differences` are exactly the stitches that the
   transformation gets wrong, each once, and are within the three limits above. Choosing which part of
   each chart to compare, and saving the result, are only tested.
+- Comparing two charts finds them near or not, and with as many differences, whichever came first.
 - A near match is never removed, and nothing in it changes but its review. Only a moderator or an
   admin changes a review, and it then has their id. That it has their name, and the verdict that they
   sent, is only tested.

@@ -104,32 +104,34 @@ spec fn lies_over(chart: Analysis, near: NearMatch, other: Analysis) -> Bool {
   }
 }
 
-// It tries both ways round, so it doesn't matter which chart came first.
+// It tries both ways round, since the differences allowed depend on which chart is covered.
 fn compare(a_id: Str, a: Analysis, b_id: Str, b: Analysis) -> NearMatch? {
   claim if result is some(near) {
     (near.tile_chart_id == a_id and near.target_chart_id == b_id and lies_over(a, near, b))
       or (near.tile_chart_id == b_id and near.target_chart_id == a_id and lies_over(b, near, a))
   }
 
-  families = family_pair(a.family_id, b.family_id)
-  if lay_tile(b, over: a) is some(overlay) {
-    return NearMatch { families, tile_chart_id: b_id, target_chart_id: a_id, overlay }
-  }
+  closer(suggest(b_id, b, a_id, a, is_uncut: false), suggest(a_id, a, b_id, b, is_uncut: false))
+    else closer(
+      suggest(b_id, b, a_id, a, is_uncut: true),
+      suggest(a_id, a, b_id, b, is_uncut: true),
+    )
+}
 
-  if lay_tile(a, over: b) is some(overlay) {
-    return NearMatch { families, tile_chart_id: a_id, target_chart_id: b_id, overlay }
-  }
+// The first one wins a tie.
+fn closer(take first: NearMatch?, take second: NearMatch?) -> NearMatch? {
+  to_beat = first?.overlay.differences.size else return second
+  if second is some(near) and near.overlay.differences.size < to_beat { second } else { first }
+}
 
-  // Two copies of a motif have different tiles if either only looks cut off.
-  if not (a.is_cut_off() or b.is_cut_off()) { return none }
-  (tile, target) = (b.uncut_tile(), a.uncut_tile())
-  if tile.width != target.width or tile.height != target.height { return none }
+fn suggest(id: Str, chart: Analysis, over_id: Str, over: Analysis, is_uncut: Bool) -> NearMatch? {
+  found = if is_uncut { lay_uncut(chart, over) } else { lay_tile(chart, over) }
   NearMatch {
-    families,
-    tile_chart_id: b_id,
-    target_chart_id: a_id,
-    overlay: try overlay.find(tile, target),
-    is_uncut: true,
+    families: family_pair(chart.family_id, over.family_id),
+    tile_chart_id: id,
+    target_chart_id: over_id,
+    overlay: try found,
+    is_uncut,
   }
 }
 
@@ -146,4 +148,12 @@ fn lay_tile(chart: Analysis, over: Analysis) -> Overlay? {
   if chart.tile.fits_in(over.tile) { return overlay.find(chart.tile, over.tile) }
   whole = over.compared_grid()
   if chart.tile.fits_in(whole) { overlay.find(chart.tile, whole) } else { none }
+}
+
+// Two copies of a motif have different tiles if either only looks cut off.
+fn lay_uncut(chart: Analysis, over: Analysis) -> Overlay? {
+  if not (chart.is_cut_off() or over.is_cut_off()) { return none }
+  (tile, target) = (chart.uncut_tile(), over.uncut_tile())
+  if tile.width != target.width or tile.height != target.height { return none }
+  overlay.find(tile, target)
 }
