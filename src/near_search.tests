@@ -3,7 +3,7 @@ import tasks
 import server/scenarios { Reply, day, kill, move_clock, power_loss, start, wait }
 import ./grid { Color, Grid, Side }
 import ./repeat_box { RepeatBox }
-import ./samples { Frame, Sample, analysis_for, repeated }
+import ./samples { Frame, Sample, analysis_for, grid_of, repeated }
 import ./scenes {
   admin, flawed_star, settled_queue, sign_up, slip_at, star, upload, upload_rows, with_server,
 }
@@ -328,5 +328,40 @@ test "a chart that looks cut off is near its flawed copy, whichever came first" 
     expect queue.text_at("items.0.from.chart_id") == from.text_at("id")
     expect queue.text_at("items.0.to.chart_id") == to.text_at("id")
     expect queue.json_at("items.0.differences") == `[{"x":4,"y":0}]`
+  })
+}
+
+test "exact copies that look cut off in different directions are a near match" {
+  with_server(() => {
+    ann = sign_up("ann")
+    dots = grid_of("X..X..X/......./......./X..X..X/......./......./X..X..X")
+    long = each(17, 15)
+    var copies = [(long, 7, (7, 3)), (7, long, (3, 7))]
+    if each(false, true) { copies.reverse() }
+    for (width, height, tile_size) in copies {
+      chart = upload(ann, repeated(dots, width, height).lines(["X", "."]).join("\n"))
+      expect (chart.int_at("tile.width"), chart.int_at("tile.height")) == tile_size
+    }
+
+    expect ann.get("/families").int_at("items.size") == 2
+    queue = settled_queue()
+    expect queue.int_at("items.size") == 1 and queue.json_at("items.0.differences") == "[]"
+    for side in ["from", "to"] {
+      expect queue.json_at("items.0.{side}.tile.rows") == json.encode(dots.lines(["X", "."]))
+    }
+  })
+}
+
+test "copies with one and a half repeats need boxes to meet" {
+  with_server(() => {
+    ann = sign_up("ann")
+    motif = grid_of("X...O.../XX..OO../.X.X.O../..XX..O.")
+    (box, families) = each(("", 2), ("0,0,8,4", 1))
+    for (width, height) in [(12, 4), (8, 6)] {
+      _ = upload_rows(ann, repeated(motif, width, height).lines(["X", ".", "O"]).join("/"), box)
+    }
+
+    expect ann.get("/families").int_at("items.size") == families
+    expect settled_queue().int_at("items.size") == 0
   })
 }
