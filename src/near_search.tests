@@ -7,6 +7,7 @@ import ./samples { Frame, Sample, analysis_for, grid_of, repeated }
 import ./scenes {
   admin, flawed_star, settled_queue, sign_up, slip_at, star, upload, upload_rows, with_server,
 }
+import ./tile { whole_repeat_height, whole_repeat_width }
 import ./transformation { Mirror, Placement }
 
 with scenarios
@@ -186,7 +187,12 @@ test "two shifts of one motif are shown to the moderators, though each looks cut
   })
 }
 
-// A copy of `repeat` that's mirrored, shifted or not, and repeated once or twice in each direction.
+// Exactly one repeat, or two and perhaps some more, which the edge may cut off.
+fn draw_side(repeat: Side, edit rng: random.Rng) -> Side {
+  if rng.below(2) == 0 { repeat } else { 2 * repeat + rng.below(2) * rng.below(2 * repeat) }
+}
+
+// A copy of `repeat` that's mirrored, shifted or not, and repeated or not in each direction.
 fn draw_copy(repeat: Grid, edit rng: random.Rng) -> Analysis {
   placement = Placement {
     mirror: rng.choice(Mirror.all) else panic("there's a choice"),
@@ -195,7 +201,7 @@ fn draw_copy(repeat: Grid, edit rng: random.Rng) -> Analysis {
   }
 
   chart =
-    placement.lay(repeat, repeat.width * (1 + rng.below(2)), repeat.height * (1 + rng.below(2)))
+    placement.lay(repeat, draw_side(repeat.width, edit rng), draw_side(repeat.height, edit rng))
   file = chart.standard_lines().join("\n")
   analysis.analyze(file).analysis catch _ { panic("the file is valid") }
 }
@@ -209,6 +215,35 @@ test "two exact copies always share a family or are a near match" (sample: Sampl
   for a in copies {
     for b in copies {
       expect a.family_id == b.family_id or compare("a", a, "b", b) is not none
+    }
+  }
+}
+
+// The chart's repeat, read as whole repeats across, down, both or neither.
+fn readings(chart: Analysis) -> List<Grid> {
+  whole = chart.drawing.grid
+  [chart.tile.width, whole_repeat_width(whole)].flat_map(width => {
+    [chart.tile.height, whole_repeat_height(whole)].map(height => whole.corner(width, height))
+  })
+}
+
+test "two charts are a near match if any readings of the same size are near" (
+  sample: Sample,
+  seed: u64,
+) {
+  var rng = random.new(seed)
+  repeat =
+    repeated(sample.grid(), 2 * sample.width + rng.below(3), 2 * sample.height + rng.below(3))
+  var flawed = copy repeat
+  for _ in 0..8 {
+    flawed.rows[rng.below(flawed.height)][rng.below(flawed.width)] = Color(rng.below(4))
+    (a, b) = (draw_copy(repeat, edit rng), draw_copy(flawed, edit rng))
+    for one in readings(a) {
+      for other in readings(b) {
+        if (one.width, one.height) != (other.width, other.height) { continue }
+        if overlay.find(one, other) is none { continue }
+        expect a.family_id == b.family_id or compare("a", a, "b", b) is not none
+      }
     }
   }
 }
