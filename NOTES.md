@@ -38,6 +38,8 @@ None.
     it. (This is about charts. A photo that's been removed still gets its first response under its
     old key, which the owner has left so.)
 19. Whether two charts are a near match never depends on which came first.
+20. Up to 80 by 80, exact copies that each show exactly one repeat or at least two, each way, share a
+    family or are a near match.
 
 ## Other rules
 - An upload is a resend if its member already has a chart with the same file (name and bytes), title,
@@ -65,7 +67,8 @@ None.
 - A photo's background color and pixel density are kept, since they can change how it looks. Its
   orientation is taken from Exif, and never from XMP.
 - If each of two charts can cover the other, the way round with fewer differences is shown. In a tie,
-  it's from the older chart to the newer.
+  it's from the older chart to the newer. Other readings are tried only if the tiles aren't near, and
+  then the one with the fewest differences is shown.
 - A pair of families is suggested once, whatever is decided. Any moderator can change a decision,
   and only the latest is kept.
 - A chart's title and notes can't be edited. A title has 1 to 200 characters, and notes up to 10,000.

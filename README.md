@@ -82,8 +82,10 @@ mirror it, shift it left and up with the stitches wrapping around, and then repl
 Two charts are a **near match** if one's tile, transformed and repeated, covers the other's tile (or
 the whole chart, if that tile is too small) with few stitches wrong. That's at most 1 in 16 of the
 stitches, 1 in 4 of those that aren't the commonest color, and 16 in all. `differences` lists them,
-counting from 0 at the top left. Failing that, a chart that looks cut off is read as whole repeats,
-and compared with one whose repeat is then the same size.
+counting from 0 at the top left. Failing that, a chart that looks cut off may be read as whole repeats
+across, down, both or neither, and the two are compared under all readings that make their repeats the
+same size. So up to 80 by 80, exact copies that each show exactly one repeat or at least two, each way,
+share a family or are a near match. Copies with one and a half repeats may need boxes to meet.
 
 Where neither chart, or its box if it has one, is over **80 stitches or 80 rows,** every mirror and
 shift is considered, and the one that leaves the fewest differences is shown. The colors are paired
@@ -206,7 +208,8 @@ a request (its form, grid and box), passing what was read to the proved code, an
 - That the search finds the near matches, at their fewest differences. It's compared with trying every
   placement of two-color tiles and of dotted checks, and with planted mistakes in random tiles and in
   checks of up to eight colors.
-- That exact copies which look cut off, and so are in different families, are found as a near match.
+- That exact copies which show one repeat or at least two, but are in different families because one
+  looks cut off, are found as a near match, and that every reading of the same size is compared.
 - That a pair of charts is still compared after a crash, when they're uploaded at the same time, and
   when the clock has stepped back.
 - That a search which has stopped at ten undecided near matches goes on to the end.

@@ -1,6 +1,6 @@
 // All that's worked out from a chart's file and its box. It depends on nothing but those.
 import ./chart_text { Drawing }
-import ./grid { Grid }
+import ./grid { Grid, Side }
 import ./motif
 import ./pattern { move_for, same_pattern, unmoved }
 import ./repeat_box { Edges, RepeatBox, Step, is_step_of }
@@ -46,18 +46,23 @@ pub fn Analysis.compared_grid(self) -> Grid {
   if @marked is some(marked) { marked.box.stitches_in(@drawing.grid) } else { @drawing.grid }
 }
 
-// The tile that a chart has if nothing is cut off. `X..X..X` may be meant as one whole repeat.
-pub fn Analysis.uncut_tile(self) -> Grid {
-  chart = @compared_grid()
-  chart.corner(
-    if chart.width % @tile.width == 0 { @tile.width } else { chart.width },
-    if chart.height % @tile.height == 0 { @tile.height } else { chart.height },
-  )
+pub fn Analysis.compared_corner(self, width: Side, height: Side) -> Grid {
+  @compared_grid().corner(width, height)
 }
 
-pub fn Analysis.is_cut_off(self) -> Bool {
-  @marked is none
-    and (@drawing.grid.width % @tile.width != 0 or @drawing.grid.height % @tile.height != 0)
+// The width and height of the chart's repeat, read as whole repeats in neither direction, across,
+// down or both, with each size once. `X..X..X` looks cut off, but may be meant as one whole repeat.
+pub fn Analysis.repeat_sizes(self) -> List<(Side, Side)> {
+  var sizes: List<(Side, Side)> = [(@tile.width, @tile.height)]
+  if @marked is not none { return sizes }
+
+  chart = @drawing.grid
+  width = if chart.width % @tile.width == 0 { @tile.width } else { chart.width }
+  height = if chart.height % @tile.height == 0 { @tile.height } else { chart.height }
+  sizes.push_unique((width, @tile.height))
+  sizes.push_unique((@tile.width, height))
+  sizes.push_unique((width, height))
+  sizes
 }
 
 // Whether each part was worked out from the one before it, starting with this file.

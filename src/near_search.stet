@@ -95,9 +95,20 @@ fn save(edit state: State, edit tx: Tx, search: Search, progress: Progress) {
   }
 }
 
+spec fn lies_over_uncut(chart: Analysis, found: Overlay, other: Analysis) -> Bool {
+  Overlay { width, height, .. } = found
+  chart.repeat_sizes().has((width, height))
+    and other.repeat_sizes().has((width, height))
+    and is_near_match(
+      found,
+      chart.compared_corner(width, height),
+      other.compared_corner(width, height),
+    )
+}
+
 spec fn lies_over(chart: Analysis, near: NearMatch, other: Analysis) -> Bool {
   if near.is_uncut {
-    is_near_match(near.overlay, chart.uncut_tile(), other.uncut_tile())
+    lies_over_uncut(chart, near.overlay, other)
   } else {
     is_near_match(near.overlay, chart.tile, other.tile)
       or is_near_match(near.overlay, chart.tile, other.compared_grid())
@@ -120,11 +131,20 @@ fn compare(a_id: Str, a: Analysis, b_id: Str, b: Analysis) -> NearMatch? {
 
 // The first one wins a tie.
 fn closer(take first: NearMatch?, take second: NearMatch?) -> NearMatch? {
-  to_beat = first?.overlay.differences.size else return second
-  if second is some(near) and near.overlay.differences.size < to_beat { second } else { first }
+  if is_closer(second?.overlay, than: first?.overlay) { second } else { first }
+}
+
+fn is_closer(found: Overlay?, than: Overlay?) -> Bool {
+  differences = found?.differences.size else return false
+  to_beat = than?.differences.size else return true
+  differences < to_beat
 }
 
 fn suggest(id: Str, chart: Analysis, over_id: Str, over: Analysis, is_uncut: Bool) -> NearMatch? {
+  claim if result is some(near) {
+    near.tile_chart_id == id and near.target_chart_id == over_id and lies_over(chart, near, over)
+  }
+
   found = if is_uncut { lay_uncut(chart, over) } else { lay_tile(chart, over) }
   NearMatch {
     families: family_pair(chart.family_id, over.family_id),
@@ -150,10 +170,21 @@ fn lay_tile(chart: Analysis, over: Analysis) -> Overlay? {
   if chart.tile.fits_in(whole) { overlay.find(chart.tile, whole) } else { none }
 }
 
-// Two copies of a motif have different tiles if either only looks cut off.
+// Two copies of a motif have different tiles if either only looks cut off. This returns the closest
+// of the other readings that give them repeats of one size.
 fn lay_uncut(chart: Analysis, over: Analysis) -> Overlay? {
-  if not (chart.is_cut_off() or over.is_cut_off()) { return none }
-  (tile, target) = (chart.uncut_tile(), over.uncut_tile())
-  if tile.width != target.width or tile.height != target.height { return none }
-  overlay.find(tile, target)
+  claim if result is some(found) { lies_over_uncut(chart, found, over) }
+
+  var best: Overlay? = none
+  (sizes, other_sizes) = (chart.repeat_sizes(), over.repeat_sizes())
+  for size in sizes {
+    is_both_tiles = size == sizes[0] and size == other_sizes[0]
+    if is_both_tiles or not other_sizes.has(size) { continue }
+
+    (width, height) = size
+    found = overlay.find(chart.compared_corner(width, height), over.compared_corner(width, height))
+    if is_closer(found, than: best) { best = found }
+  }
+
+  best
 }

@@ -283,7 +283,7 @@ test "a chart isn't near one that's drawn outside its box" {
 fn finding(a: Analysis, b: Analysis) -> (List<Text>, List<overlay.Stitch>)? {
   near = try compare("a", a, "b", b)
   target = if near.target_chart_id == "a" { a } else { b }
-  compared = target.compared_grid().corner(near.overlay.width, near.overlay.height)
+  compared = target.compared_corner(near.overlay.width, near.overlay.height)
   (compared.lines(target.drawing.symbols), near.overlay.differences)
 }
 

@@ -89,7 +89,7 @@ pub data NearMatch {
   target_chart_id: Text,
   overlay: Overlay,
   review: Review? = none,
-  is_uncut: Bool = false,  // whether the overlay is of the two charts' uncut tiles
+  is_uncut: Bool = false,  // whether both charts were read as repeats of the overlay's size
 } where families.0 < families.1
 
 pub fn NearMatch.verdict(self) -> Verdict { @review?.verdict else :pending }
