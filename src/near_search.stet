@@ -34,7 +34,7 @@ pub fn schedule(state: State, edit tx: Tx, chart_id: Str, done_through: Str = ""
 pub fn charts_waiting() -> Int { database.jobs().count(Searches {}) }
 
 pub fn run_in_background(edit router: http.Router<Text>) {
-  // The slowest pair of charts takes about a second, and many times that in a development build.
+  // The slowest pair of charts takes a few seconds, and many times that in a development build.
   options = jobs.Options {
     max_concurrent: 2,
     max_concurrent_per_owner: 1,

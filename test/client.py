@@ -2,6 +2,7 @@
 import json
 import os
 import subprocess
+import time
 import urllib.request
 
 ADMIN = {"name": "aino", "password": "a long admin password"}
@@ -40,6 +41,10 @@ def join(name):
     return call("/join", None, login)["token"]
 
 
+def file_of(rows):
+    return "\n".join("".join(row) for row in rows).encode()
+
+
 def send_chart(token, file, repeat="", title="🧤" * 200, notes="🧤" * 10_000, file_name="chart.txt"):
     """Returns the status and the chart."""
     parts = [
@@ -61,3 +66,11 @@ def upload(*args, **fields):
     status, chart = send_chart(*args, **fields)
     assert status == 201
     return chart
+
+
+def settled_queue(token, max_seconds=240):
+    deadline = time.monotonic() + max_seconds
+    while (queue := call("/near-matches", token))["charts_waiting"] > 0:
+        assert time.monotonic() < deadline, "the search for near matches didn't finish"
+        time.sleep(0.5)
+    return queue["items"]

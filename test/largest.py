@@ -7,20 +7,15 @@ server's code.
 import json
 import random
 import struct
-import time
 import unicodedata
 import urllib.error
 import zlib
 
-from client import ADMIN, call, fetch, join, send_chart, start, upload
+from client import ADMIN, call, fetch, file_of, join, send_chart, settled_queue, start, upload
 
 SIDE = 256
 PHOTO_BYTES = 20 << 20
 rng = random.Random(1)
-
-
-def file_of(rows):
-    return "\n".join("".join(row) for row in rows).encode()
 
 
 def transformed(rows, how):
@@ -51,14 +46,6 @@ def check_near_match(near):
         for x, stitch in enumerate(row)
         if tile[y % len(tile)][x % len(tile[0])] != stitch
     ]
-
-
-def settled_queue(token):
-    deadline = time.monotonic() + 240
-    while (queue := call("/near-matches", token))["charts_waiting"] > 0:
-        assert time.monotonic() < deadline, "the search for near matches didn't finish"
-        time.sleep(0.5)
-    return queue["items"]
 
 
 def check_largest_box(token, rows):
