@@ -1,6 +1,9 @@
 import tasks
 import server/scenarios { Reply, TestClient, anonymous, day, power_loss, start, wait }
-import ./scenes { edged_sawtooth, picture, post_form, sign_up, upload, upload_rows, with_server }
+import ./scenes {
+  edged_sawtooth, items_of, picture, post_form, sign_up, under_key, upload, upload_rows,
+  with_server,
+}
 
 with scenarios
 
@@ -104,21 +107,14 @@ test "charts are listed newest first, a page at a time" {
 }
 
 fn all_originals() -> List<Text> {
-  charts = anonymous().get("/charts")
-  List.filled_by(charts.int_at("items.size"), i => {
-    anonymous().get("/charts/{charts.text_at("items.{i}.id")}/original").body
-  })
-}
-
-fn upload_once(member: TestClient, file: Str, i: Int) -> Reply {
-  upload(member.with_header("idempotency-key", "key-{i}"), file)
+  items_of(anonymous().get("/charts")).map(chart => original_of(chart).body)
 }
 
 test "whatever fails, an acknowledged chart is kept and a retry doesn't save it twice" {
   with_server(() => {
     ann = sign_up("ann")
     files = ["X..", ".X.", "X."]
-    replies = simulate(() => tasks.map_index(3, i => upload_once(ann, files[i], i)))
+    replies = simulate(() => tasks.map_index(3, i => upload(under_key(ann, "key-{i}"), files[i])))
     for i, reply in replies {
       if reply.end is :status(201) { expect original_of(reply).body == files[i] }
     }
@@ -126,7 +122,7 @@ test "whatever fails, an acknowledged chart is kept and a retry doesn't save it 
     // The server library keeps no response to a form, so it can only say that one was saved.
     saved = all_originals()
     for i, file in files {
-      retry = upload_once(ann, file, i)
+      retry = upload(under_key(ann, "key-{i}"), file)
       if saved.has(file) {
         expect retry.status() == 409 and retry.text_at("error") == "already_done"
       } else {

@@ -1,12 +1,11 @@
 import tasks
 import server/scenarios { TestClient, anonymous }
-import ./scenes { sign_up, upload, with_server }
+import ./scenes { items_of, sign_up, upload, with_server }
 
 with scenarios
 
 fn widths_at(path: Str) -> List<Int> {
-  page = anonymous().get(path)
-  List.filled_by(page.int_at("items.size"), i => page.int_at("items.{i}.tile.width")).sorted()
+  items_of(anonymous().get(path)).map(family => family.int_at("tile.width")).sorted()
 }
 
 test "a visitor finds the families that fit their stitch count" {
@@ -58,10 +57,7 @@ test "the pages have every family that fits, once, and no other" (
     var listed = List<(Text, Int)>(), added = Set<Text>(), from = ""
     loop {
       page = anonymous().get("/families?stitches={stitches}&limit={limit}&from={from}")
-      for i in 0..page.int_at("items.size") {
-        listed.push((page.text_at("items.{i}.id"), page.int_at("items.{i}.repeats")))
-      }
-
+      listed += items_of(page).map(family => (family.text_at("id"), family.int_at("repeats")))
       if page.json_at("next") == "null" { break }
       expect page.int_at("items.size") == limit
       from = page.text_at("next")
@@ -83,10 +79,8 @@ test "a family lists every copy, with its own credit" {
     for file in ["X..", "X.", "aba\naba"] { _ = upload(bo, file) }
     expect anonymous().get("/families/{id}").int_at("chart_count") == 3
 
-    copies = anonymous().get("/families/{id}/charts")
-    names =
-      List.filled_by(copies.int_at("items.size"), i => copies.text_at("items.{i}.credit.name"))
-    expect names == ["ann", "bo", "bo"]
+    copies = items_of(anonymous().get("/families/{id}/charts"))
+    expect copies.map(chart => chart.text_at("credit.name")) == ["ann", "bo", "bo"]
     expect anonymous().get("/families/nothing").status() == 404
     expect anonymous().get("/families/nothing/charts").status() == 404
   })

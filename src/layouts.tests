@@ -1,6 +1,6 @@
 import server/scenarios { Reply, TestClient, anonymous }
 import ./samples { Frame, Sample, shown }
-import ./scenes { edged_sawtooth, sign_up, upload_rows, with_server }
+import ./scenes { edged_sawtooth, items_of, sign_up, upload_rows, with_server }
 
 with scenarios
 
@@ -82,7 +82,7 @@ fn ids_listed(query: Str) -> List<Text> {
   var ids = List<Text>(), from = ""
   loop {
     page = anonymous().get("/charts?{query}&from={from}")
-    for i in 0..page.int_at("items.size") { ids.push(page.text_at("items.{i}.id")) }
+    ids += items_of(page).map(chart => chart.text_at("id"))
     if page.json_at("next") == "null" { return ids }
     from = page.text_at("next")
   }

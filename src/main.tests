@@ -2,9 +2,9 @@
 import server/access_test { Customer }
 import server/request_search
 import server/scenarios
+import ./samples { flawed_star, star }
 import ./scenes {
-  admin, flawed_star, log_in, photos_path, picture, settled_queue, sign_up, star, upload,
-  with_server,
+  admin, log_in, photos_path, picture, settled_queue, sign_up, upload_rows, with_server,
 }
 
 // Anyone may read the whole library.
@@ -15,8 +15,8 @@ const public_routes: List<access_test.Exception> = [
 
 fn set_up_member(name: Str) -> Customer {
   (member, spare) = (sign_up(name), log_in(name))
-  for file in [star, flawed_star[..]] {
-    expect member.call_with_bytes("POST", photos_path(upload(member, file)), picture).status()
+  for rows in [star, flawed_star[..]] {
+    expect member.call_with_bytes("POST", photos_path(upload_rows(member, rows)), picture).status()
       == 201
   }
 

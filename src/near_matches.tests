@@ -1,6 +1,7 @@
 import tasks
 import server/scenarios { Reply, TestClient, anonymous }
-import ./scenes { admin, flawed_star, settled_queue, sign_up, star, upload, with_server }
+import ./samples { flawed_star, star }
+import ./scenes { admin, items_of, settled_queue, sign_up, upload_rows, with_server }
 
 with scenarios
 
@@ -8,8 +9,8 @@ with scenarios
 data Suggestion { id: Text, family: Text, other_family: Text }
 
 fn suggest(member: TestClient) -> Suggestion {
-  family = upload(member, star).text_at("family_id")
-  other_family = upload(member, flawed_star).text_at("family_id")
+  family = upload_rows(member, star).text_at("family_id")
+  other_family = upload_rows(member, flawed_star).text_at("family_id")
   Suggestion { id: settled_queue().text_at("items.0.id"), family, other_family }
 }
 
@@ -18,8 +19,7 @@ fn Suggestion.decide(self, client: TestClient, verdict: Str) -> Reply {
 }
 
 fn variants_of(family: Str) -> List<Text> {
-  page = anonymous().get("/families/{family}/variants")
-  List.filled_by(page.int_at("items.size"), i => page.text_at("items.{i}.id"))
+  items_of(anonymous().get("/families/{family}/variants")).map(variant => variant.text_at("id"))
 }
 
 test "a moderator links two families as variants, and can take that back" {
@@ -45,7 +45,7 @@ test "another copy doesn't bring back a pair that was turned down" {
   with_server(() => {
     ann = sign_up("ann")
     expect suggest(ann).decide(admin(), "different").status() == 200
-    expect upload(ann, flawed_star, title: "Another star").status() == 201
+    expect upload_rows(ann, flawed_star, title: "Another star").status() == 201
     expect settled_queue().int_at("items.size") == 0
   })
 }

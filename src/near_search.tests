@@ -3,9 +3,9 @@ import tasks
 import server/scenarios { Reply, day, kill, move_clock, power_loss, start, wait }
 import ./grid { Color, Grid, Side }
 import ./repeat_box { RepeatBox }
-import ./samples { Frame, Sample, analysis_for, grid_of, repeated }
+import ./samples { Frame, Sample, analysis_for, flawed_star, grid_of, repeated, star }
 import ./scenes {
-  admin, flawed_star, settled_queue, sign_up, slip_at, star, upload, upload_rows, with_server,
+  admin, items_of, settled_queue, sign_up, slip_at, upload, upload_rows, with_server,
 }
 import ./tile { whole_repeat_height, whole_repeat_width }
 import ./transformation { Mirror, Placement }
@@ -15,9 +15,9 @@ with scenarios
 test "a copy with one wrong stitch stays apart, and is shown to the moderators once" {
   with_server(() => {
     ann = sign_up("ann")
-    files = if each(false, true) { [star, flawed_star[..]] } else { [flawed_star[..], star] }
-    charts = files.map(file => upload(ann, file))
-    for file in files { _ = upload(ann, file.replace("X", "#")) }
+    stars = if each(false, true) { [star, flawed_star[..]] } else { [flawed_star[..], star] }
+    charts = stars.map(rows => upload_rows(ann, rows))
+    for rows in stars { _ = upload_rows(ann, rows.replace("X", "#")) }
     _ = upload(ann, "XX..\nXX..\n..XX\n..XX")
     expect charts[0].text_at("family_id") != charts[1].text_at("family_id")
 
@@ -67,7 +67,7 @@ test "a search goes on past the charts that one job takes" {
       expect upload(ann, "X", title: "Plain {i}").status() == 201
     }
 
-    for file in [star, flawed_star] { _ = upload(ann, file) }
+    for rows in [star, flawed_star] { _ = upload_rows(ann, rows) }
     expect settled_queue().int_at("items.size") == 1
   })
 }
@@ -75,7 +75,7 @@ test "a search goes on past the charts that one job takes" {
 test "a pair is compared though the clock stepped back between its uploads" {
   with_server(() => {
     ann = sign_up("ann")
-    first = upload(ann, star)
+    first = upload_rows(ann, star)
 
     // Once this search is over, only the second chart's can find the pair.
     expect settled_queue().int_at("items.size") == 0
@@ -95,7 +95,7 @@ test "a pair is compared though the clock stepped back between its uploads" {
       }
     }
 
-    second = upload(ann, flawed_star)
+    second = upload_rows(ann, flawed_star)
     expect step < day or second.text_at("uploaded_at") < first.text_at("uploaded_at")
     expect settled_queue().int_at("items.size") == 1
     expect ann.get("/charts").text_at("items.0.id") == second.text_at("id")
@@ -106,9 +106,9 @@ test "a pair is compared though the clock stepped back between its uploads" {
 test "charts that are uploaded at the same time are compared, and suggested once" {
   with_server(() => {
     members = ["ann", "bo", "cai"].map(name => sign_up(name))
-    files: [Str; 3] = [star, flawed_star, flawed_star]
+    stars: [Str; 3] = [star, flawed_star, flawed_star]
     queue = simulate(only: [], () => {
-      replies = tasks.map_index(3, i => upload(members[i], files[i]))
+      replies = tasks.map_index(3, i => upload_rows(members[i], stars[i]))
       expect replies.all(reply => reply.status() == 201)
       settled_queue()
     })
@@ -121,9 +121,9 @@ test "whatever fails, a saved chart is searched" {
   set_time_limit(120s)
   with_server(() => {
     ann = sign_up("ann")
-    _ = upload(ann, star)
+    _ = upload_rows(ann, star)
     simulate(() => {
-      _ = upload(ann, flawed_star)
+      _ = upload_rows(ann, flawed_star)
       wait(2s)
     })
 
@@ -144,10 +144,10 @@ test "an upload adds at most ten near matches to the queue, however many charts 
 }
 
 // Turns down these near matches, all at once.
-fn turn_down(queue: Reply, count: Int) {
+fn turn_down(matches: [Reply]) {
   moderator = admin()
-  replies = tasks.map_index(count, i => {
-    moderator.put("/near-matches/{queue.text_at("items.{i}.id")}", `{"verdict":"different"}`)
+  replies = tasks.map(matches, near => {
+    moderator.put("/near-matches/{near.text_at("id")}", `{"verdict":"different"}`)
   })
 
   expect replies.all(reply => reply.status() == 200)
@@ -164,7 +164,7 @@ test "moderators who keep deciding are shown every pair in the end" (batch: Batc
 
     var queue = settled_queue()
     while queue.int_at("items.size") > 0 {
-      turn_down(queue, min(batch, queue.int_at("items.size")))
+      turn_down(items_of(queue).first_items(batch))
       queue = settled_queue()
     }
 
@@ -202,8 +202,7 @@ fn draw_copy(repeat: Grid, edit rng: random.Rng) -> Analysis {
 
   chart =
     placement.lay(repeat, draw_side(repeat.width, edit rng), draw_side(repeat.height, edit rng))
-  file = chart.standard_lines().join("\n")
-  analysis.analyze(file).analysis catch _ { panic("the file is valid") }
+  analysis_for(chart)
 }
 
 test "two exact copies always share a family or are a near match" (sample: Sample, seed: u64) {

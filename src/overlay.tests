@@ -1,7 +1,5 @@
 import random
-import ./samples { grid_of, random_grid, repeated }
-
-const star = "...X..../..XXX.../.XX.XX../XX...XX./.XX.XX../..XXX.../...X..../........"
+import ./samples { grid_of, random_grid, repeated, star }
 
 fn flipped(source: Grid, stitches: [(Int, Int)]) -> Grid {
   Grid.filled_by(source.width, source.height, (x, y) => {

@@ -11,7 +11,7 @@ import ./pictures/jpeg_parts { Jpeg }
 import ./pictures/parts { CameraExif, Sample, home }
 import ./pictures/png_parts { Png }
 import ./pictures/webp_parts { Frame, Webp }
-import ./scenes { admin, picture, photos_path, sign_up, upload, with_server }
+import ./scenes { admin, picture, photos_path, sign_up, under_key, upload, with_server }
 
 with scenarios
 
@@ -189,7 +189,7 @@ test "photos that an older server saved are shown in the same way, or else can b
 test "a photo that's sent again under its key is saved once" {
   with_server(() => {
     ann = sign_up("ann")
-    (path, retrying) = (photos_path(upload(ann, "X.")), ann.with_header("idempotency-key", "once"))
+    (path, retrying) = (photos_path(upload(ann, "X.")), under_key(ann, "once"))
     id = retrying.call_with_bytes("POST", path, from_phone.sent).text_at("id")
     expect retrying.call_with_bytes("POST", path, from_phone.sent).text_at("id") == id
     expect retrying.call_with_bytes("POST", path, picture).text_at("error") == "key_reused"

@@ -1,39 +1,19 @@
 // Tests of uploads that are sent more than once.
-import multipart
 import tasks
 import server/scenarios {
   Reply, TestClient, anonymous, power_loss, send_sigterm, start, stored_rows,
 }
-import ./scenes { photos_path, picture, post_form, settled_queue, sign_up, with_server }
+import ./scenes {
+  Form, cuff, file_of, library_size, photos_path, picture, post_form, send_form, settled_queue,
+  sign_up, under_key, with_server,
+}
 
 with scenarios
 
-// Ann's cuff, unless a field is changed. One that's none is left out of the form.
-data Cuff {
-  file_name: Text = "cuff.txt",
-  file: Text = "oX...X...o\noXX..XX..o",
-  title: Text = "Cuff",
-  notes: Text? = none,
-  repeat: Text? = "1,0,8,2",
-}
-
-fn Cuff.parts(self) -> List<multipart.Part> {
-  var parts: List<multipart.Part> = [
-    :field("title", @title),
-    :file("chart", @file_name, "text/plain", @file),
-  ]
-  if @notes is some(notes) { parts.push(:field("notes", notes)) }
-  if @repeat is some(box) { parts.push(:field("repeat", box)) }
-  parts
-}
-
-fn send_cuff(member: TestClient, cuff: Cuff = Cuff {}) -> Reply { post_form(member, cuff.parts()) }
-
-fn is_resend_of(reply: Reply, first: Reply) -> Bool {
+// Whether the reply is a 200 with the chart that `first` had.
+fn gives_back(reply: Reply, first: Reply) -> Bool {
   reply.status() == 200 and reply.body == first.body
 }
-
-fn library_size() -> Int { anonymous().get("/charts").int_at("items.size") }
 
 fn family_size(chart: Reply) -> Int {
   anonymous().get("/families/{chart.text_at("family_id")}").int_at("chart_count")
@@ -42,8 +22,8 @@ fn family_size(chart: Reply) -> Int {
 test "a resend gets the chart that's already there" {
   with_server(() => {
     ann = sign_up("ann")
-    first = send_cuff(ann)
-    expect first.status() == 201 and is_resend_of(send_cuff(ann), first)
+    first = send_form(ann, cuff)
+    expect first.status() == 201 and gives_back(send_form(ann, cuff), first)
     expect anonymous().get("/charts/{first.text_at("id")}").body == first.body
     expect anonymous().get("/charts?stitches=14").int_at("items.size") == 1
     expect family_size(first) == 1
@@ -53,12 +33,12 @@ test "a resend gets the chart that's already there" {
 test "a resend is known after a restart, and its chart keeps its photo" {
   with_server(() => {
     ann = sign_up("ann")
-    first = send_cuff(ann)
+    first = send_form(ann, cuff)
     photo_id = ann.call_with_bytes("POST", photos_path(first), picture).text_at("id")
     send_sigterm()
     start([])
 
-    expect is_resend_of(send_cuff(ann, Cuff { notes: "" }), first)
+    expect gives_back(send_form(ann, Form { ..cuff, notes: "" }), first)
     expect anonymous().get("{photos_path(first)}/{photo_id}").bytes() == picture
   })
 }
@@ -66,30 +46,30 @@ test "a resend is known after a restart, and its chart keeps its photo" {
 test "another title, other notes or another box make a new chart" {
   with_server(() => {
     ann = sign_up("ann")
-    cuffs = [
-      Cuff {},
-      Cuff { title: "cuff" },
-      Cuff { notes: "Blue on white" },
-      Cuff { repeat: "1,0,4,2" },
-      Cuff { repeat: none },
+    forms = [
+      cuff,
+      Form { ..cuff, title: "cuff" },
+      Form { ..cuff, notes: "Blue on white" },
+      Form { ..cuff, repeat: "1,0,4,2" },
+      Form { ..cuff, repeat: none },
     ]
-    charts = cuffs.map(cuff => send_cuff(ann, cuff))
+    charts = forms.map(form => send_form(ann, form))
     expect charts.all(chart => chart.status() == 201) and library_size() == 5
-    expect is_resend_of(send_cuff(ann, Cuff { repeat: "" }), charts[4])
-    for i, cuff in cuffs { expect is_resend_of(send_cuff(ann, cuff), charts[i]) }
+    expect gives_back(send_form(ann, Form { ..cuff, repeat: "" }), charts[4])
+    for i, form in forms { expect gives_back(send_form(ann, form), charts[i]) }
 
     // A box is compared by its numbers, and one around the whole chart isn't the lack of one.
-    expect is_resend_of(send_cuff(ann, Cuff { repeat: "01,0,8,2" }), charts[0])
-    expect send_cuff(ann, Cuff { repeat: "0,0,10,2" }).status() == 201
+    expect gives_back(send_form(ann, Form { ..cuff, repeat: "01,0,8,2" }), charts[0])
+    expect send_form(ann, Form { ..cuff, repeat: "0,0,10,2" }).status() == 201
   })
 }
 
 test "other symbols or another edge stitch make a new chart in the family" {
   with_server(() => {
     ann = sign_up("ann")
-    first = send_cuff(ann)
-    for file in ["o#...#...o\no##..##..o", ".X...X...o\noXX..XX..o"] {
-      expect send_cuff(ann, Cuff { file }).status() == 201
+    first = send_form(ann, cuff)
+    for rows in ["o#...#...o/o##..##..o", ".X...X...o/oXX..XX..o"] {
+      expect send_form(ann, Form { ..cuff, file: file_of(rows) }).status() == 201
     }
 
     expect family_size(first) == 3
@@ -99,36 +79,36 @@ test "other symbols or another edge stitch make a new chart in the family" {
 test "another member's copy keeps its own credit, even under a name that was freed" {
   with_server(() => {
     ann = sign_up("ann")
-    anns = send_cuff(ann)
+    anns = send_form(ann, cuff)
     name = each("bea", "ann")
     if name == "ann" { expect ann.delete("/me").status() == 204 }
 
     other = sign_up(name)
-    others = send_cuff(other)
+    others = send_form(other, cuff)
     expect others.status() == 201 and others.text_at("credit.name") == name
     expect others.text_at("credit.member_id") != anns.text_at("credit.member_id")
-    expect is_resend_of(send_cuff(other), others) and library_size() == 2
+    expect gives_back(send_form(other, cuff), others) and library_size() == 2
   })
 }
 
 test "the same stitches in another file still download as they were sent" {
   with_server(() => {
     ann = sign_up("ann")
-    cuffs = [
-      Cuff {},
-      Cuff { file_name: "wrist.txt" },
-      Cuff { file: "oX...X...o\r\noXX..XX..o" },
-      Cuff { file: "oX...X...o\noXX..XX..o\n" },
-      Cuff { file: "\u{feff}oX...X...o\noXX..XX..o" },
-      Cuff { file: "öX...X...o\noXX..XX..o" },
-      Cuff { file: "o\u{308}X...X...o\noXX..XX..o" },
+    forms = [
+      cuff,
+      Form { ..cuff, file_name: "wrist.txt" },
+      Form { ..cuff, file: file_of("oX...X...o\r\noXX..XX..o") },
+      Form { ..cuff, file: file_of("oX...X...o\noXX..XX..o\n") },
+      Form { ..cuff, file: file_of("\u{feff}oX...X...o\noXX..XX..o") },
+      Form { ..cuff, file: file_of("öX...X...o\noXX..XX..o") },
+      Form { ..cuff, file: file_of("o\u{308}X...X...o\noXX..XX..o") },
     ]
-    for cuff in cuffs {
-      chart = send_cuff(ann, cuff)
-      expect chart.status() == 201 and is_resend_of(send_cuff(ann, cuff), chart)
+    for form in forms {
+      chart = send_form(ann, form)
+      expect chart.status() == 201 and gives_back(send_form(ann, form), chart)
       download = anonymous().get("/charts/{chart.text_at("id")}/original")
-      expect download.bytes() == cuff.file.bytes
-      expect download.header("content-disposition").contains(cuff.file_name)
+      expect download.bytes() == form.file
+      expect download.header("content-disposition").contains(form.file_name)
     }
   })
 }
@@ -136,41 +116,39 @@ test "the same stitches in another file still download as they were sent" {
 test "a bad form is refused, though its chart is in the library" {
   with_server(() => {
     ann = sign_up("ann")
-    cuff = Cuff {}
-    expect send_cuff(ann, cuff).status() == 201
+    expect send_form(ann, cuff).status() == 201
     var parts = cuff.parts()
     parts.push(each(:field("repeat", "1,0,8,2"), :file("photo", "cuff.png", "image/png", picture)))
     expect post_form(ann, parts).status() == 400
-    expect send_cuff(anonymous(), cuff).status() == 401
+    expect send_form(anonymous(), cuff).status() == 401
   })
-}
-
-fn under_key(member: TestClient, key: Str) -> TestClient {
-  member.with_header("idempotency-key", key)
 }
 
 test "a resend gets 409 only under a key that saved something" {
   with_server(() => {
     ann = sign_up("ann")
-    first = send_cuff(under_key(ann, "first"))
-    again = send_cuff(under_key(ann, "first"))
+    first = send_form(under_key(ann, "first"), cuff)
+    again = send_form(under_key(ann, "first"), cuff)
     expect first.status() == 201
     expect again.status() == 409 and again.text_at("error") == "already_done"
-    for _ in 0..2 { expect is_resend_of(send_cuff(under_key(ann, "new")), first) }
+    for _ in 0..2 {
+      expect gives_back(send_form(under_key(ann, "new"), cuff), first)
+    }
+
     expect library_size() == 1
 
-    expect send_cuff(under_key(ann, "other"), Cuff { title: "Wrist" }).status() == 201
-    expect send_cuff(under_key(ann, "other")).status() == 409
+    expect send_form(under_key(ann, "other"), Form { ..cuff, title: "Wrist" }).status() == 201
+    expect send_form(under_key(ann, "other"), cuff).status() == 409
   })
 }
 
 test "a resend writes nothing, so it starts no search" {
   with_server(() => {
     ann = sign_up("ann")
-    first = send_cuff(ann)
+    first = send_form(ann, cuff)
     _ = settled_queue()
     rows = stored_rows()
-    expect is_resend_of(send_cuff(each(ann, under_key(ann, "new"))), first)
+    expect gives_back(send_form(each(ann, under_key(ann, "new")), cuff), first)
     expect stored_rows() == rows
   })
 }
@@ -178,7 +156,7 @@ test "a resend writes nothing, so it starts no search" {
 test "eight tries at once save one chart" {
   with_server(() => {
     ann = sign_up("ann")
-    replies = simulate(only: [], () => tasks.map_index(8, _ => send_cuff(ann)))
+    replies = simulate(only: [], () => tasks.map_index(8, _ => send_form(ann, cuff)))
     expect replies.count(reply => reply.status() == 201) == 1
     expect replies.count(reply => reply.status() == 200) == 7
     expect replies.all(reply => reply.body == replies[0].body) and library_size() == 1
@@ -188,14 +166,14 @@ test "eight tries at once save one chart" {
 test "whatever fails, a try that's acknowledged names the one chart that's kept" {
   with_server(() => {
     ann = sign_up("ann")
-    replies = simulate(() => tasks.map_index(3, _ => send_cuff(ann)))
+    replies = simulate(() => tasks.map_index(3, _ => send_form(ann, cuff)))
     power_loss()
     start([])
 
-    kept = send_cuff(ann)
+    kept = send_form(ann, cuff)
     expect library_size() == 1
     for reply in replies {
-      if reply.end is :status(200 | 201) { expect is_resend_of(kept, reply) }
+      if reply.end is :status(200 | 201) { expect gives_back(kept, reply) }
     }
   })
 }
@@ -204,18 +182,18 @@ test "a form with an unknown field is refused, and is never a resend" {
   with_server(() => {
     ann = sign_up("ann")
     for (name, value) in [("note", "Blue on white"), ("Repeat", "1,0,8,2"), ("yarn", "")] {
-      refused = post_form(ann, Cuff { repeat: none }.parts() + [:field(name, value)])
+      refused = post_form(ann, Form { ..cuff, repeat: none }.parts() + [:field(name, value)])
       expect refused.status() == 400 and refused.text_at("error") == "unknown_field"
       expect refused.text_at("message").contains("title, notes and repeat")
     }
 
     expect library_size() == 0
-    cuff = Cuff { notes: "Blue on white" }
-    chart = send_cuff(ann, cuff)
+    noted = Form { ..cuff, notes: "Blue on white" }
+    chart = send_form(ann, noted)
     expect chart.status() == 201 and chart.text_at("notes") == "Blue on white"
     expect chart.json_at("repeat") == `{"left":1,"top":0,"width":8,"height":2}`
 
-    again = post_form(ann, cuff.parts() + [:field("yarn", "")])
+    again = post_form(ann, noted.parts() + [:field("yarn", "")])
     expect again.status() == 400 and again.text_at("error") == "unknown_field"
   })
 }
@@ -223,8 +201,8 @@ test "a form with an unknown field is refused, and is never a resend" {
 test "a form that was refused can be corrected under the same key" {
   with_server(() => {
     ann = under_key(sign_up("ann"), "cuff")
-    expect post_form(ann, Cuff {}.parts() + [:field("note", "Blue on white")]).status() == 400
-    expect send_cuff(ann, Cuff { notes: "Blue on white" }).status() == 201
+    expect post_form(ann, cuff.parts() + [:field("note", "Blue on white")]).status() == 400
+    expect send_form(ann, Form { ..cuff, notes: "Blue on white" }).status() == 201
   })
 }
 
@@ -236,32 +214,32 @@ fn conflict_in(reply: Reply) -> Text {
 test "under a used key, only a resend is already done" {
   with_server(() => {
     member = sign_up("ann")
-    (ann, checked) =
-      (under_key(member, "cuff"), Cuff { file: "X.\n.X", title: "Check", repeat: none })
-    cuff = Cuff { repeat: none }
-    expect send_cuff(ann, cuff).status() == 201
+    ann = under_key(member, "cuff")
+    unmarked = Form { ..cuff, repeat: none }
+    checked = Form { ..unmarked, file: file_of("X./.X"), title: "Check" }
+    expect send_form(ann, unmarked).status() == 201
     if each(false, true) {
       send_sigterm()
       start([])
     }
 
-    expect conflict_in(send_cuff(ann, checked)) == "key_reused"
-    expect conflict_in(send_cuff(ann, Cuff { ..cuff, notes: "Blue on white" })) == "key_reused"
-    expect conflict_in(send_cuff(ann, cuff)) == "already_done"
+    expect conflict_in(send_form(ann, checked)) == "key_reused"
+    expect conflict_in(send_form(ann, Form { ..unmarked, notes: "Blue on white" })) == "key_reused"
+    expect conflict_in(send_form(ann, unmarked)) == "already_done"
     expect library_size() == 1
-    expect send_cuff(under_key(member, "check"), checked).status() == 201
+    expect send_form(under_key(member, "check"), checked).status() == 201
   })
 }
 
 type Change = unchanged | file_name | file | title | notes | repeat
 
-table cuff_with(change: Change) -> Cuff {
-  :unchanged => Cuff {}
-  :file_name => Cuff { file_name: "wrist.txt" }
-  :file      => Cuff { file: "oX...X...o\r\noXX..XX..o" }
-  :title     => Cuff { title: "Wrist" }
-  :notes     => Cuff { notes: "Blue on white" }
-  :repeat    => Cuff { repeat: none }
+table cuff_with(change: Change) -> Form {
+  :unchanged => cuff
+  :file_name => Form { ..cuff, file_name: "wrist.txt" }
+  :file      => Form { ..cuff, file: file_of("oX...X...o\r\noXX..XX..o") }
+  :title     => Form { ..cuff, title: "Wrist" }
+  :notes     => Form { ..cuff, notes: "Blue on white" }
+  :repeat    => Form { ..cuff, repeat: none }
 }
 
 type OneOfTwo = Int where 0 <= it <= 1
@@ -276,7 +254,7 @@ test "an upload is called saved or done only if its member has saved all of it" 
     for attempt in attempts {
       Attempt { member, key, change } = attempt
       is_saved = saved.any(earlier => earlier.member == member and earlier.change == change)
-      reply = send_cuff(under_key(members[member], "key-{key}"), cuff_with(change))
+      reply = send_form(under_key(members[member], "key-{key}"), cuff_with(change))
       if saved.any(earlier => earlier.member == member and earlier.key == key) {
         expect conflict_in(reply) == if is_saved { "already_done" } else { "key_reused" }
       } else {
@@ -291,7 +269,8 @@ test "an upload is called saved or done only if its member has saved all of it" 
 
 // Sends two different uploads, twice each, all at once and under one key.
 fn race_for_key(member: TestClient) -> List<Reply> {
-  tasks.map_index(4, i => send_cuff(under_key(member, "cuff"), Cuff { title: "Cuff {i % 2}" }))
+  keyed = under_key(member, "cuff")
+  tasks.map_index(4, i => send_form(keyed, Form { ..cuff, title: "Cuff {i % 2}" }))
 }
 
 test "of uploads that race for a key, only the winner's twin is already done" {

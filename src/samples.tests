@@ -5,6 +5,9 @@ import ./chart_text
 import ./grid { Color, Grid, Side }
 import ./repeat_box { RepeatBox }
 
+pub const star = "...X..../..XXX.../.XX.XX../XX...XX./.XX.XX../..XXX.../...X..../........"
+pub const flawed_star: Text = star.replace("XX...XX.", "XX.X.XX.")
+
 // Rows are separated by "/".
 pub fn grid_of(rows: Str) -> Grid {
   chart_text.parse(rows.replace("/", "\n")).grid catch _ { panic("the test's grid is valid") }

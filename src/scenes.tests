@@ -26,30 +26,63 @@ pub fn post_form(client: TestClient, parts: [multipart.Part]) -> Reply {
     .call_with_bytes("POST", "/charts", form.body)
 }
 
+// The fields of an upload. One that's none is left out.
+pub data Form {
+  file: List<u8>,
+  file_name: Text = "tähti.txt",
+  title: Text = "Tähti",
+  notes: Text? = none,
+  repeat: Text? = none,
+}
+
+pub fn Form.parts(self) -> List<multipart.Part> {
+  var parts: List<multipart.Part> = [
+    :field("title", @title),
+    :file("chart", @file_name, "text/plain", @file),
+  ]
+  if @notes is some(notes) { parts.push(:field("notes", notes)) }
+  if @repeat is some(box) { parts.push(:field("repeat", box)) }
+  parts
+}
+
+pub fn send_form(client: TestClient, form: Form) -> Reply { post_form(client, form.parts()) }
+
 pub fn upload(client: TestClient, file: [u8], title: Str = "Tähti") -> Reply {
-  post_form(client, [:field("title", title), :file("chart", "tähti.txt", "text/plain", file)])
+  send_form(client, Form { file, title })
 }
 
 // Rows are separated by "/".
+pub fn file_of(rows: Str) -> List<u8> { rows.replace("/", "\n").into_bytes() }
+
 pub fn upload_rows(
   client: TestClient,
   rows: Str,
-  repeat: Str? = none,
+  repeat: Text? = none,
   title: Str = "Tähti",
 ) -> Reply {
-  var parts: List<multipart.Part> = [
-    :field("title", title),
-    :file("chart", "tähti.txt", "text/plain", rows.replace("/", "\n")),
-  ]
-  if repeat is some(box) { parts.push(:field("repeat", box)) }
-  post_form(client, parts)
+  send_form(client, Form { file: file_of(rows), title, repeat })
 }
+
+pub fn under_key(client: TestClient, key: Str) -> TestClient {
+  client.with_header("idempotency-key", key)
+}
+
+// Returns each item on a list's page, as a reply of its own.
+pub fn items_of(page: Reply) -> List<Reply> {
+  List.filled_by(page.int_at("items.size"), i => Reply { ..page, body: page.json_at("items.{i}") })
+}
+
+pub fn library_size() -> Int { anonymous().get("/charts").int_at("items.size") }
 
 // Two repeats of `X.../XX..`, with an edge stitch on each side.
 pub const edged_sawtooth = "oX...X...o/oXX..XX..o"
 
-pub const star = "...X....\n..XXX...\n.XX.XX..\nXX...XX.\n.XX.XX..\n..XXX...\n...X....\n........\n"
-pub const flawed_star: Text = star.replace("XX...XX.", "XX.X.XX.")
+pub const cuff = Form {
+  file: file_of(edged_sawtooth),
+  file_name: "cuff.txt",
+  title: "Cuff",
+  repeat: "1,0,8,2",
+}
 
 // A motif with no symmetry, and one stitch in a third color. Any two of these are a near match.
 pub fn slip_at(stitch: Int) -> Text {
