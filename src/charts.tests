@@ -1,8 +1,8 @@
 import tasks
 import server/scenarios { Reply, TestClient, anonymous, day, power_loss, start, wait }
 import ./scenes {
-  edged_sawtooth, items_of, picture, post_form, sign_up, under_key, upload, upload_rows,
-  with_server,
+  Form, cuff, edged_sawtooth, file_of, items_of, picture, post_form, send_form, sign_up, under_key,
+  upload, upload_rows, with_server,
 }
 
 with scenarios
@@ -264,5 +264,47 @@ test "a chart shows its edges and its step" {
     cut_off = upload_rows(ann, "X..X..X./......../X..X..X./......../X..X..X.")
     expect cut_off.json_at("edges") == `{"left":0,"right":2,"top":0,"bottom":1}`
     expect cut_off.json_at("step") == `{"across":3,"down":2}`
+  })
+}
+
+test "a form's faults are reported in a fixed order" {
+  with_server(() => {
+    ann = sign_up("ann")
+    var form = Form { file: file_of("X../.."), title: " ", repeat: "x" }
+    misspelled = post_form(ann, [:field("Title", "Cuff")] + form.parts()[1..])
+    expect refusal_in(misspelled, "error") == "unknown_field"
+    expect refusal_in(send_form(ann, form), "field") == "title"
+    form.title = "Cuff"
+    expect refusal_in(send_form(ann, form), "error") == "bad_repeat"
+    form.repeat = "0,0,4,2"
+    expect refusal_in(send_form(ann, form), "error") == "bad_chart"
+    form.file = file_of("X../...")
+    expect refusal_in(send_form(ann, form), "error") == "bad_repeat"
+    form.repeat = "0,0,3,2"
+    expect send_form(ann, form).status() == 201
+  })
+}
+
+fn refusal_in(reply: Reply, path: Str) -> Text {
+  expect reply.status() == 400
+  reply.text_at(path)
+}
+
+test "a title or notes that are sent twice are refused, even if they agree" {
+  with_server(() => {
+    name = each("title", "notes")
+    parts = Form { ..cuff, notes: "Cuff" }.parts() + [:field(name, "Cuff")]
+    expect refusal_in(post_form(sign_up("ann"), parts), "field") == name
+  })
+}
+
+test "a file's name has at most 255 bytes" {
+  with_server(() => {
+    ann = sign_up("ann")
+    for too_long in ["a".repeat(256), "ä".repeat(128)] {
+      expect refusal_in(send_form(ann, Form { ..cuff, file_name: too_long }), "field") == "chart"
+    }
+
+    expect send_form(ann, Form { ..cuff, file_name: "a".repeat(255) }).status() == 201
   })
 }

@@ -1,5 +1,6 @@
 import tasks
 import server/scenarios { Reply, TestClient, anonymous }
+import ./grid { Color, Side }
 import ./samples { flawed_star, star }
 import ./scenes { admin, items_of, settled_queue, sign_up, upload_rows, with_server }
 
@@ -87,5 +88,54 @@ test "of two decisions at once, one stands everywhere" {
     counts =
       verdicts.map(verdict => moderator.get("/near-matches?verdict={verdict}").int_at("items.size"))
     expect counts.sum() == 1 and variants_of(near.family).size == counts[0]
+  })
+}
+
+// A check that's 16 stitches wide, with some dots in a third color.
+fn dotted_check(height: Side, is_dot: fn(Size, Size) -> Bool) -> Text {
+  chart = Grid.filled_by(16, height, (x, y) => if is_dot(x, y) { 2 } else { Color((x + y) % 2) })
+  chart.lines([".", "X", "o"]).join("/")
+}
+
+// Tall's tile covers Square with 6 differences, and Square's covers Tall with 12.
+fn upload_tall_and_square(member: TestClient, is_tall_first: Bool) -> (Reply, Reply) {
+  tall = dotted_check(32, (x, y) => x == 0 and y % 4 == 0)
+  square = dotted_check(16, (x, y) => y == 0 and x % 4 == 0)
+  if not is_tall_first { _ = upload_rows(member, square) }
+  (upload_rows(member, tall), upload_rows(member, square))
+}
+
+test "if each chart can cover the other, the way with fewer differences is shown" {
+  with_server(() => {
+    (tall, square) = upload_tall_and_square(sign_up("ann"), is_tall_first: each(false, true))
+    expect (tall.int_at("tile.width"), tall.int_at("tile.height")) == (16, 4)
+    expect (square.int_at("tile.width"), square.int_at("tile.height")) == (4, 16)
+
+    [near] = items_of(settled_queue()) else panic("there's one near match")
+    expect near.text_at("from.chart_id") == tall.text_at("id")
+    expect near.text_at("to.chart_id") == square.text_at("id")
+    expect near.json_at("from.tile") == tall.json_at("tile")
+    expect (near.int_at("to.tile.width"), near.int_at("to.tile.height")) == (16, 16)
+    expect near.int_at("differences.size") == 6
+  })
+}
+
+test "a near match that's set to pending again keeps its moderator's name" {
+  with_server(() => {
+    (tall, square) = upload_tall_and_square(sign_up("ann"), is_tall_first: true)
+    near = Suggestion {
+      id: settled_queue().text_at("items.0.id"),
+      family: tall.text_at("family_id"),
+      other_family: square.text_at("family_id"),
+    }
+
+    expect near.decide(admin(), "variant").status() == 200
+    expect variants_of(near.family) == [near.other_family]
+    expect variants_of(near.other_family) == [near.family]
+
+    expect near.decide(admin(), "pending").status() == 200
+    expect variants_of(near.family) == [] and variants_of(near.other_family) == []
+    [pending] = items_of(settled_queue()) else panic("there's one near match")
+    expect pending.text_at("id") == near.id and pending.text_at("reviewed_by") == "aino"
   })
 }

@@ -303,3 +303,14 @@ test "whatever fails, an upload that's called done is kept" {
     }
   })
 }
+
+test "a key that a photo has used is used for its member's charts, and nobody else's" {
+  with_server(() => {
+    (ann, checked) = (sign_up("ann"), Form { file: file_of("X./.X"), title: "Check" })
+    path = photos_path(send_form(ann, checked))
+    expect under_key(ann, "photo").call_with_bytes("POST", path, picture).status() == 201
+    expect conflict_in(send_form(under_key(ann, "photo"), checked)) == "key_reused"
+    expect send_form(ann, checked).status() == 200
+    expect send_form(under_key(sign_up("bea"), "photo"), checked).status() == 201
+  })
+}

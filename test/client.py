@@ -41,6 +41,10 @@ def join(name):
     return call("/join", None, login)["token"]
 
 
+def log_in(member):
+    return call("/login", None, json.dumps(member).encode())["token"]
+
+
 def file_of(rows):
     return "\n".join("".join(row) for row in rows).encode()
 

@@ -11,7 +11,9 @@ import unicodedata
 import urllib.error
 import zlib
 
-from client import ADMIN, call, fetch, file_of, join, send_chart, settled_queue, start, upload
+from client import (
+    ADMIN, call, fetch, file_of, join, log_in, send_chart, settled_queue, start, upload,
+)
 
 SIDE = 256
 PHOTO_BYTES = 20 << 20
@@ -167,7 +169,7 @@ def main():
         assert [family["repeats"] for family in call("/families?stitches=192")["items"]] == [3]
 
         # Each flawed chart is near the flawless one, but they're too far from each other.
-        queue = settled_queue(call("/login", None, json.dumps(ADMIN).encode())["token"])
+        queue = settled_queue(log_in(ADMIN))
         assert [len(near["differences"]) for near in queue] == [12, 12]
         for near in queue:
             check_near_match(near)

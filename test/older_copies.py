@@ -4,11 +4,10 @@
 The journal lacks only the zeros that padded it. This isn't a scene, because Ann has to log in, and
 a scene can't check a password against a real hash.
 """
-import json
 import pathlib
 import shutil
 
-from client import call, send_chart, start
+from client import call, log_in, send_chart, start
 
 CUFF_IDS = [
     "0664816e7be4e0171c656bafc5a93980",
@@ -21,8 +20,7 @@ def main():
     shutil.copytree(pathlib.Path(__file__).with_name("before_resends"), "data")
     server = start()
     try:
-        login = json.dumps({"name": "ann", "password": "ann password"}).encode()
-        ann = call("/login", None, login)["token"]
+        ann = log_in({"name": "ann", "password": "ann password"})
         cuff = b"oX...X...o\noXX..XX..o"
         reply = send_chart(ann, cuff, "1,0,8,2", title="Cuff", notes="", file_name="cuff.txt")
         assert reply == (200, call(f"/charts/{CUFF_IDS[0]}"))

@@ -1,10 +1,9 @@
 #!/usr/bin/env python3
 """Times the built server's search on its slowest pairs, each in an empty library."""
-import json
 import random
 import shutil
 
-from client import ADMIN, call, file_of, settled_queue, start, upload
+from client import ADMIN, file_of, log_in, settled_queue, start, upload
 
 # A release takes under 2 s for each. This leaves room for a slower build and a busy machine.
 MAX_SECONDS = 30
@@ -34,7 +33,7 @@ def cut_off_check():
 def check_pair(charts):
     server = start()
     try:
-        token = call("/login", None, json.dumps(ADMIN).encode())["token"]
+        token = log_in(ADMIN)
         for rows in charts:
             upload(token, file_of(rows))
         assert settled_queue(token, MAX_SECONDS) == []
