@@ -50,21 +50,6 @@ pub fn Analysis.compared_corner(self, width: Side, height: Side) -> Grid {
   @compared_grid().corner(width, height)
 }
 
-// The width and height of the chart's repeat, read as whole repeats in neither direction, across,
-// down or both, with each size once. `X..X..X` looks cut off, but may be meant as one whole repeat.
-pub fn Analysis.repeat_sizes(self) -> List<(Side, Side)> {
-  var sizes: List<(Side, Side)> = [(@tile.width, @tile.height)]
-  if @marked is not none { return sizes }
-
-  chart = @drawing.grid
-  width = if chart.width % @tile.width == 0 { @tile.width } else { chart.width }
-  height = if chart.height % @tile.height == 0 { @tile.height } else { chart.height }
-  sizes.push_unique((width, @tile.height))
-  sizes.push_unique((@tile.width, height))
-  sizes.push_unique((width, height))
-  sizes
-}
-
 // Whether each part was worked out from the one before it, starting with this file.
 pub spec fn is_analysis_of(analysis: Analysis, file: [u8]) -> Bool {
   opaque

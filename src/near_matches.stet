@@ -3,9 +3,10 @@ import error
 import json { Json }
 import server/http { Request, Response, Staff }
 import server/verbs { Verbs }
+import ./comparison { reading_of }
 import ./grid { Grid }
 import ./near_search
-import ./overlay { Overlay, Stitch }
+import ./overlay { Stitch }
 import ./paging { PageSize, usual_page_size }
 import ./state { Chart, NearMatch, Review, State, Verdict, credit_for, database, moderator_role }
 import ./views { TileView, TransformationView, tile_view, transformation_view }
@@ -33,12 +34,11 @@ data NearMatchView is Json {
 fn near_match_view(state: State, id: Str, near: NearMatch) -> NearMatchView {
   from = state.charts.get(near.tile_chart_id) else panic("a chart is never removed")
   to = state.charts.get(near.target_chart_id) else panic("a chart is never removed")
-  Overlay { width, height, .. } = near.overlay
-  uncut = if near.is_uncut { some(from.analysis.compared_corner(width, height)) } else { none }
+  (tile, target) = reading_of(near).grids(from.analysis, to.analysis)
   NearMatchView {
     id,
-    from: side_view(near.tile_chart_id, from, uncut else from.analysis.tile),
-    to: side_view(near.target_chart_id, to, to.analysis.compared_corner(width, height)),
+    from: side_view(near.tile_chart_id, from, tile),
+    to: side_view(near.target_chart_id, to, target),
     transformation: transformation_view(
       near.overlay.transformation, from.analysis.drawing.symbols, to.analysis.drawing.symbols,
     ),

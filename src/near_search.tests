@@ -1,6 +1,9 @@
+import json
 import random
 import tasks
 import server/scenarios { Reply, day, kill, move_clock, power_loss, start, wait }
+import ./comparison { compare }
+import ./overlay
 import ./grid { Color, Grid, Side }
 import ./repeat_box { RepeatBox }
 import ./samples { Frame, Sample, analysis_for, flawed_star, grid_of, repeated, star }

@@ -89,8 +89,10 @@ pub data NearMatch {
   target_chart_id: Text,
   overlay: Overlay,
   review: Review? = none,
-  is_uncut: Bool = false,  // whether both charts were read as repeats of the overlay's size
+  is_by_repeats: Bool = false,  // Only comparison.stet reads this, as a `Reading`.
 } where families.0 < families.1
+
+pub NearMatch is store.Row { is_by_repeats as "is_uncut" }
 
 pub fn NearMatch.verdict(self) -> Verdict { @review?.verdict else :pending }
 
