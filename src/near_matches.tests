@@ -2,9 +2,43 @@ import tasks
 import server/scenarios { Reply, TestClient, anonymous }
 import ./grid { Color, Side }
 import ./samples { flawed_star, star }
-import ./scenes { admin, items_of, settled_queue, sign_up, upload_rows, with_server }
+import ./scenes { admin, items_of, settled_queue, sign_up, upload, upload_rows, with_server }
 
 with scenarios
+
+test "a copy with one wrong stitch stays apart, and is shown to the moderators once" {
+  with_server(() => {
+    ann = sign_up("ann")
+    stars = if each(false, true) { [star, flawed_star[..]] } else { [flawed_star[..], star] }
+    charts = stars.map(rows => upload_rows(ann, rows))
+    for rows in stars { _ = upload_rows(ann, rows.replace("X", "#")) }
+    _ = upload(ann, "XX..\nXX..\n..XX\n..XX")
+    expect charts[0].text_at("family_id") != charts[1].text_at("family_id")
+
+    queue = settled_queue()
+    expect queue.int_at("items.size") == 1
+    expect queue.text_at("items.0.from.chart_id") == charts[0].text_at("id")
+    expect queue.text_at("items.0.to.chart_id") == charts[1].text_at("id")
+    expect queue.json_at("items.0.differences") == `[{"x":3,"y":3}]`
+  })
+}
+
+test "a near match states its transformation in each chart's own symbols" {
+  with_server(() => {
+    ann = sign_up("ann")
+    _ = upload(ann, "XX.o....\nX..o.o..\n.XXX.o..\noo...XX.")
+
+    // This is mirrored, shifted, recolored and repeated, with one wrong stitch.
+    _ = upload(ann, "-#-#--b--#-#--b-\n-#-bbb---#-bbb--\nbb---##-bb--###-\n---#-bb----#-bb-")
+    queue = settled_queue()
+    expect queue.int_at("items.size") == 1
+    expect queue.json_at("items.0.transformation")
+      == `{"mirror_left_right":true,"mirror_top_bottom":false,`
+        + `"shift_left":1,"shift_up":1,"colors":{".":"-","X":"b","o":"#"}}`
+    expect queue.json_at("items.0.differences") == `[{"x":12,"y":2}]`
+    expect queue.text_at("items.0.to.tile.rows.2") == "bb---##-bb--###-"
+  })
+}
 
 // Two families, and the near match between them.
 data Suggestion { id: Text, family: Text, other_family: Text }

@@ -1,5 +1,7 @@
 import random
+import server/scenarios
 import ./samples { grid_of, random_grid, repeated, star }
+import ./scenes { settled_queue, sign_up, upload, with_server }
 
 fn flipped(source: Grid, stitches: [(Int, Int)]) -> Grid {
   Grid.filled_by(source.width, source.height, (x, y) => {
@@ -174,4 +176,28 @@ test "at 80 by 80, even the last placement is tried" {
   var target = Placement { mirror: :both, left: 79, up: 79 }.lay(tile, 80, 80)
   target.rows[79][79] = 3
   expect differences(tile, target) == [(79, 79)]
+}
+
+// Two charts on a checked ground, which are one stitch apart once one is mirrored and shifted.
+fn checks(side: Side, dots: Int) -> List<Text> {
+  var first = Grid.filled_by(side, side, (x, y) => Color((x + y) % 2))
+  for i in 0..dots { first.rows[(i * i + 3) % side][7 * i % side] = 2 }
+
+  var second = Placement { mirror: :both, left: side - 7, up: side - 7 }.lay(first, side, side)
+  second.rows[0][0] = 1
+  [first, second].map(chart => chart.lines([".", "X", "o"]).join("\n"))
+}
+
+test "copies on a checked ground are shown one stitch apart" with scenarios {
+  set_time_limit(120s)
+  with_server(() => {
+    ann = sign_up("ann")
+    (side, dots) = each((24, 12), (60, 20), (80, 20), (20, 6), (20, 12))
+    (files, first) = (checks(side, dots), each(0, 1))
+    for file in [files[first], files[1 - first]] { _ = upload(ann, file) }
+    expect ann.get("/families").int_at("items.size") == 2
+
+    queue = settled_queue()
+    expect queue.int_at("items.size") == 1 and queue.int_at("items.0.differences.size") == 1
+  })
 }

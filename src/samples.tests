@@ -4,6 +4,7 @@ import ./analysis { Analysis, analyze }
 import ./chart_text
 import ./grid { Color, Grid, Side }
 import ./repeat_box { RepeatBox }
+import ./transformation { Mirror, Placement }
 
 pub const star = "...X..../..XXX.../.XX.XX../XX...XX./.XX.XX../..XXX.../...X..../........"
 pub const flawed_star: Text = star.replace("XX...XX.", "XX.X.XX.")
@@ -52,4 +53,22 @@ pub fn analysis_for(chart: Grid, box: RepeatBox? = none) -> Analysis {
 pub fn random_grid(width: Side, height: Side, colors: Int, seed: u64) -> Grid {
   var rng = random.new(seed)
   Grid.filled_by(width, height, (_, _) => Color(rng.below(colors)))
+}
+
+// Exactly one repeat, or two and perhaps some more, which the edge may cut off.
+fn draw_side(repeat: Side, edit rng: random.Rng) -> Side {
+  if rng.below(2) == 0 { repeat } else { 2 * repeat + rng.below(2) * rng.below(2 * repeat) }
+}
+
+// A copy of `repeat` that's mirrored, shifted or not, and repeated or not in each direction.
+pub fn draw_copy(repeat: Grid, edit rng: random.Rng) -> Analysis {
+  placement = Placement {
+    mirror: rng.choice(Mirror.all) else panic("there's a choice"),
+    left: rng.below(2) * rng.below(repeat.width),
+    up: rng.below(2) * rng.below(repeat.height),
+  }
+
+  chart =
+    placement.lay(repeat, draw_side(repeat.width, edit rng), draw_side(repeat.height, edit rng))
+  analysis_for(chart)
 }

@@ -1,10 +1,8 @@
 // Helpers for the tests that run the real server on a simulated network, disk and clock.
 import multipart
 import server/scenarios { Reply, TestClient, anonymous, as_user, becomes_true }
-import ./grid { Grid }
 import ./main
 import ./pictures/png_parts
-import ./samples
 
 pub fn with_server(scene: fn()) {
   scenarios.run(main.main, settings: ["ADMIN_NAME=aino", "ADMIN_PASSWORD=aino password"], scene)
@@ -82,13 +80,6 @@ pub const cuff = Form {
   file_name: "cuff.txt",
   title: "Cuff",
   repeat: "1,0,8,2",
-}
-
-// A motif with no symmetry, and one stitch in a third color. Any two of these are a near match.
-pub fn slip_at(stitch: Int) -> Text {
-  exact = samples.random_grid(8, 8, 2, 1)
-  slipped = Grid.filled_by(8, 8, (x, y) => if 8 * y + x == stitch { 2 } else { exact.rows[y][x] })
-  slipped.standard_lines().join("\n")
 }
 
 // Returns the moderators' queue, once every chart has been searched.
