@@ -4,6 +4,7 @@ import ./scenes {
   Form, cuff, edged_sawtooth, file_of, items_of, picture, post_form, send_form, sign_up, under_key,
   upload, upload_rows, with_server,
 }
+import ./grid
 
 with scenarios
 

@@ -3,11 +3,10 @@ import error
 import json { Json }
 import server/http { Anyone, Request }
 import server/verbs { Verbs }
-import ./charts { ChartView, chart_view }
 import ./grid { Side, standard_symbols }
 import ./paging { Listing, PageSize, Paging, listing, usual_page_size }
 import ./state { Family, State, database }
-import ./views { TileView, tile_view }
+import ./views { ChartView, TileView, chart_view, tile_view }
 
 pub fn add_routes(edit router: http.Router<Text>) {
   router.read("GET /families", list_families)

@@ -3,9 +3,9 @@ import error
 import json { Json }
 import server/http { Anyone, Request }
 import server/verbs { Verbs }
-import ./charts { CreditView, credit_view }
 import ./layout { Count, DoesNotFit, Knit, lay_out }
 import ./state { database }
+import ./views { CreditView, credit_view }
 
 pub fn add_routes(edit router: http.Router<Text>) {
   router.read("GET /charts/:id/layout", show_layout)
