@@ -72,31 +72,23 @@ pub spec fn follows_from_grid(analysis: Analysis) -> Bool {
     and analysis.family_id == motif.family_id(motif.identify(analysis.tile).standard_tile)
 }
 
-// A file and its analysis travel together, so that neither is saved with another's. The family's
-// tile is saved once for the whole family.
-pub type AnalyzedFile {
-  pub readonly bytes: List<u8>,
-  pub readonly analysis: Analysis,
-  pub readonly family_tile: Grid,
-}
-  claim is_analysis_of(@analysis, @bytes)
-
 pub data BoxOutsideChart {}
 
-pub fn analyze(file: [u8], box: RepeatBox? = none) -> AnalyzedFile uses nothing {
+// Returns the analysis, and the tile of the chart's family.
+pub fn analyze(file: [u8], box: RepeatBox? = none) -> (Analysis, Grid) uses nothing {
   claim succeeds
     == (chart_text.parse(file) returns drawing and (box?.fits_in(drawing.grid) else true))
-  claim if succeeds { result.bytes == file and result.analysis.marked?.box == box }
   claim if succeeds {
-    turns_into(result.analysis.tile, result.analysis.to_family, result.family_tile)
+    is_analysis_of(result.0, file) and result.0.marked?.box == box
   }
+
+  claim if succeeds { turns_into(result.0.tile, result.0.to_family, result.1) }
 
   drawing = chart_text.parse(file)
   (marked, tile) = find_repeat(drawing.grid, box)
   motif.Motif { standard_tile, transformation } = motif.identify(tile)
   family_id = motif.family_id(standard_tile)
-  analysis = Analysis { drawing, marked, tile, family_id, to_family: transformation }
-  AnalyzedFile { bytes: file, analysis, family_tile: standard_tile }
+  (Analysis { drawing, marked, tile, family_id, to_family: transformation }, standard_tile)
 }
 
 fn find_repeat(chart: Grid, sent_box: RepeatBox?) -> (Marked?, Grid) {

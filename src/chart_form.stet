@@ -1,26 +1,24 @@
 // Reads an upload's form, and words the refusal of one that's at fault.
 import error
 import multipart
-import ./analysis { AnalyzedFile, BoxOutsideChart, analyze }
+import ./analysis { BoxOutsideChart }
 import ./chart_text
 import ./grid { max_colors, max_side }
 import ./repeat_box { RepeatBox }
-import ./state { FileName, Notes, Original, Title }
+import ./upload { AnalyzedUpload, FileName, Notes, Original, Title, Upload }
 
 pub const max_file_bytes = 512 << 10
 
-pub data ChartForm { title: Title, notes: Notes, original: Original, box: RepeatBox? }
-
-spec fn has_field(form: ChartForm, name: Str, value: Str) -> Bool {
+spec fn has_field(upload: Upload, name: Str, value: Str) -> Bool {
   match name {
-    "title" => form.title == value
-    "notes" => form.notes == value
-    "repeat" => value == "" or (form.box is not none and form.box == repeat_box.parse(value))
+    "title" => upload.title == value
+    "notes" => upload.notes == value
+    "repeat" => value == "" or (upload.box is not none and upload.box == repeat_box.parse(value))
     else => false
   }
 }
 
-pub fn read_form(form: multipart.Form) -> ChartForm {
+pub fn read_form(form: multipart.Form) -> Upload {
   // No text field is accepted and then dropped.
   claim if succeeds {
     every field in form.fields.all { has_field(result, field.0, field.1) }
@@ -35,7 +33,7 @@ pub fn read_form(form: multipart.Form) -> ChartForm {
   (sent_title, sent_notes) = (form.fields.get("title") else "", form.fields.get("notes") else "")
   title = error.check_field("title", Title.of(sent_title), "must have 1 to 200 characters")
   notes = error.check_field("notes", Notes.of(sent_notes), "can have at most 10,000 characters")
-  ChartForm { title, notes, original: original_in(form), box: box_in(form) }
+  Upload { title, notes, original: original_in(form), box: box_in(form) }
 }
 
 fn original_in(form: multipart.Form) -> Original {
@@ -75,8 +73,8 @@ fn bad_repeat() -> error.Error {
   )
 }
 
-pub fn analyze_or_refuse(form: ChartForm) -> AnalyzedFile {
-  analyze(form.original.bytes, form.box) catch e {
+pub fn analyze_or_refuse(upload: Upload) -> AnalyzedUpload {
+  upload.analyzed() catch e {
     match e {
       chart_text.Problem(problem) => fail refusal(problem)
       BoxOutsideChart(_) => fail bad_repeat()

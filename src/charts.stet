@@ -7,7 +7,7 @@ import ./chart_form { analyze_or_refuse, max_file_bytes, read_form }
 import ./layout { Count, Knit, fits_stitches }
 import ./paging { Listing, PageSize, listing, usual_page_size }
 import ./resends
-import ./state { Chart, Upload, database }
+import ./state { Chart, database }
 import ./views { ChartView, chart_view }
 
 pub fn add_routes(edit router: http.Router<Text>) {
@@ -53,8 +53,6 @@ fn download_original(_: Anyone, request: Request, id: Str) -> Response {
 }
 
 fn add_chart(caller: SignedIn<Text>, request: Request, form: multipart.Form) -> Response {
-  sent = read_form(form)
-  file = request.compute(() => analyze_or_refuse(sent))
-  upload = Upload { title: sent.title, notes: sent.notes, file_name: sent.original.file_name, file }
-  resends.save_once(caller, request, upload)
+  upload = read_form(form)
+  resends.save_once(caller, request, request.compute(() => analyze_or_refuse(upload)))
 }

@@ -2,15 +2,16 @@
 import error
 import server/http { Created, Request, Response, SignedIn }
 import ./near_search
-import ./state { Upload, database }
+import ./state { database }
+import ./upload { AnalyzedUpload }
 import ./views { chart_view }
 
-pub fn save_once(caller: SignedIn<Text>, request: Request, upload: Upload) -> Response {
+pub fn save_once(caller: SignedIn<Text>, request: Request, upload: AnalyzedUpload) -> Response {
   save_unless_resent(caller, request, upload) catch e {
     // The server library keeps nothing of a form, so under a key that one has used, it calls any
     // other done too. A chart is never removed, so it's safe to look for it after the write.
     if e.server_kind() is :response_not_kept
-        and database.read(request, state => state.first_saved_as(caller.id, upload)) is none {
+        and database.read(request, state => state.first_saved_as(caller.id, upload.sent)) is none {
       fail key_reused()
     }
 
@@ -18,10 +19,14 @@ pub fn save_once(caller: SignedIn<Text>, request: Request, upload: Upload) -> Re
   }
 }
 
-fn save_unless_resent(caller: SignedIn<Text>, request: Request, upload: Upload) -> Response {
+fn save_unless_resent(
+  caller: SignedIn<Text>,
+  request: Request,
+  upload: AnalyzedUpload,
+) -> Response {
   database.write(request, caller, (state, tx) => {
     // The check is in the same change as the save, so two tries at once can't both be the first.
-    if state.first_saved_as(tx.user_id, upload) is some(first_id) {
+    if state.first_saved_as(tx.user_id, upload.sent) is some(first_id) {
       tx.rollback()  // Otherwise the request's idempotency key would be saved.
       first = state.charts.get(first_id) else panic("the chart was just found")
       return http.json_of(200, chart_view(first_id, first))

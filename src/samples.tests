@@ -47,7 +47,7 @@ pub fn Frame.around(self, inside: Grid) -> (Grid, RepeatBox) {
 
 pub fn analysis_for(chart: Grid, box: RepeatBox? = none) -> Analysis {
   file = chart.standard_lines().join("\n")
-  analyze(file, box).analysis catch _ { panic("the test's chart is valid") }
+  analyze(file, box).0 catch _ { panic("the test's chart is valid") }
 }
 
 pub fn random_grid(width: Side, height: Side, colors: Int, seed: u64) -> Grid {

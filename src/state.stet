@@ -1,14 +1,12 @@
 // The stored data, and the rules that every change has to pass.
-import json
-import sha256
 import server/attachments
 import server/saved_state { Tx }
 import server/store
-import ./analysis { Analysis, AnalyzedFile, is_analysis_of }
+import ./analysis { Analysis, is_analysis_of }
 import ./grid { Grid }
 import ./motif
 import ./overlay { Overlay }
-import ./repeat_box { RepeatBox }
+import ./upload { AnalyzedUpload, Notes, Original, Title, Upload }
 
 // A higher role includes the lower ones.
 pub const moderator_role = 1
@@ -20,10 +18,6 @@ const max_chart_bytes_per_member = 64 << 20
 // A thousand charts that are all alike make half a million pairs, which would fill the store.
 const max_pending_per_chart = 10
 
-pub type Title = Text where 1 <= it.char_count() <= 200 and not it.is_blank()
-pub type Notes = Text where it.char_count() <= 10_000
-pub type FileName = Text where 1 <= it.size <= 255
-
 // The name is a copy, so that the credit outlasts the member's account.
 pub data Credit { member_id: Text, name: Text }
 
@@ -32,9 +26,6 @@ pub fn credit_for(tx: Tx) -> Credit {
   member = tx.members.get(tx.user_id) else panic("only a member's change is run")
   Credit { member_id: tx.user_id, name: member.name }
 }
-
-// The file is kept in its chart's row, so that one change saves both or neither.
-pub data Original { file_name: FileName, bytes: List<u8> }
 
 pub data Chart {
   title: Title,
@@ -45,15 +36,14 @@ pub data Chart {
   analysis: Analysis,
 }
 
+fn Chart.upload(self) -> Upload {
+  Upload { title: @title, notes: @notes, original: @original, box: @analysis.marked?.box }
+}
+
 // What counts toward its member's quota. A new field won't compile until it's listed here.
 fn Chart.bytes_sent(self) -> Int {
   Chart { title, notes, original, credit: _, uploaded_at: _, analysis: _ } = self
   title.size + notes.size + original.file_name.size + original.bytes.size
-}
-
-// Finds a resend without reading a member's other charts. A match is still compared in full.
-fn upload_hash(title: Str, notes: Str, box: RepeatBox?, file_name: Str, file: [u8]) -> [u8; 32] {
-  sha256.sha256(concat([json.encode((title, notes, box, file_name)), file]))
 }
 
 pub data ChartIndexes {
@@ -64,10 +54,8 @@ pub data ChartIndexes {
 
 pub ChartIndexes is store.Indexes<Text, Chart> {
   fn add_keys(edit self, _id: Text, chart: Chart) {
-    Original { file_name, bytes } = chart.original
-    hash = upload_hash(chart.title, chart.notes, chart.analysis.marked?.box, file_name, bytes)
     @member.add_amount(chart.credit.member_id, chart.bytes_sent())
-    @member_and_upload.add((chart.credit.member_id, hash))
+    @member_and_upload.add((chart.credit.member_id, chart.upload().hash()))
     @family.add(chart.analysis.family_id)
   }
 }
@@ -131,27 +119,24 @@ pub type State {
 
 pub State is store.Tables
 
-pub data Upload { title: Title, notes: Notes, file_name: FileName, file: AnalyzedFile }
-
 // The same stitches aren't enough. Every file has to download as it was sent, with its own member's
 // name on it, so an upload may be dropped only if this chart already keeps all of it.
 fn Chart.keeps(self, member_id: Str, upload: Upload) -> Bool {
-  Upload { title, notes, file_name, file } = upload
+  Upload { title, notes, original, box } = upload
   @credit.member_id == member_id
     and @title == title
     and @notes == notes
-    and @analysis.marked?.box == file.analysis.marked?.box
-    and @original.file_name == file_name
-    and @original.bytes == file.bytes
+    and @analysis.marked?.box == box
+    and @original == original
 }
 
 // Whether sending this upload would only make this chart again.
 spec fn is_resend_of(chart: Chart?, member_id: Str, upload: Upload) -> Bool {
   Chart { title, notes, credit, original, analysis, uploaded_at: _ } = chart else return false
   credit.member_id == member_id
-    and original == Original { file_name: upload.file_name, bytes: upload.file.bytes }
+    and original == upload.original
     and (title, notes) == (upload.title, upload.notes)
-    and analysis.marked?.box == upload.file.analysis.marked?.box
+    and analysis.marked?.box == upload.box
 }
 
 // If the upload is a resend, returns the id of the oldest chart that it was saved as.
@@ -167,12 +152,10 @@ pub fn State.first_saved_as(self, member_id: Str, upload: Upload) -> Text? {
   claim if result is some(first) {
     @charts.row(first) is some(chart)
       and chart.credit.member_id == member_id
-      and chart.original.bytes == upload.file.bytes
+      and chart.original.bytes == upload.original.bytes
   }
 
-  Upload { title, notes, file_name, file } = upload
-  hash = upload_hash(title, notes, file.analysis.marked?.box, file_name, file.bytes)
-  for id in @charts.all_with_key(it => it.member_and_upload, (member_id, hash)).keys() {
+  for id in @charts.all_with_key(it => it.member_and_upload, (member_id, upload.hash())).keys() {
     if @charts.read(id, chart => chart.keeps(member_id, upload)) == true { return id }
   }
 
@@ -181,29 +164,31 @@ pub fn State.first_saved_as(self, member_id: Str, upload: Upload) -> Text? {
 
 // Other modules have no other way to save a chart. The claims are here and not among the rules
 // below, since reading the file again would hold up every other change.
-pub fn State.add_chart(edit self, tx: Tx, id: Str, upload: Upload) -> Chart {
+pub fn State.add_chart(edit self, tx: Tx, id: Str, upload: AnalyzedUpload) -> Chart {
   // No upload is saved twice, since once it's saved, its next try is a resend.
-  proved require every other: Text { not is_resend_of(@charts.row(other), tx.user_id, upload) }
-  claim is_resend_of(@charts.row(id), tx.user_id, upload)
+  proved require every other: Text {
+    not is_resend_of(@charts.row(other), tx.user_id, upload.sent)
+  }
+
+  claim is_resend_of(@charts.row(id), tx.user_id, upload.sent)
 
   claim @charts.row(id) is some(saved) and identical(saved, result)
-  claim result.original.bytes == upload.file.bytes
+  claim result.original.bytes == upload.sent.original.bytes
   claim tx.members.get(tx.user_id) is some(member) and result.credit.name == member.name
   claim is_analysis_of(result.analysis, result.original.bytes)
 
-  Upload { title, notes, file_name, file } = upload
   chart = Chart {
-    title,
-    notes,
+    title: upload.sent.title,
+    notes: upload.sent.notes,
     credit: credit_for(tx),
     uploaded_at: tx.now,
-    original: Original { file_name, bytes: file.bytes },
-    analysis: file.analysis,
+    original: upload.sent.original,
+    analysis: upload.analysis,
   }
 
   family_id = chart.analysis.family_id
   if not @families.has(family_id) {
-    @families.insert(family_id, Family { tile: file.family_tile })
+    @families.insert(family_id, Family { tile: upload.family_tile })
   }
 
   @charts.insert(id, chart)

@@ -1,11 +1,7 @@
 // These tests break each rule in `State.rules` on purpose. The routes never do, so nothing else
 // would notice if a rule were weakened or removed.
 import ./analysis { analyze }
-import ./samples { grid_of }
-
-fn analyzed(file: Str) -> AnalyzedFile {
-  analyze(file) catch _ { panic("the file is valid") }
-}
+import ./samples { analysis_for, grid_of }
 
 fn chart_by(member_id: Str, file_size: Size = 1) -> Chart {
   Chart {
@@ -14,14 +10,14 @@ fn chart_by(member_id: Str, file_size: Size = 1) -> Chart {
     credit: Credit { member_id, name: member_id },
     uploaded_at: Moment.epoch(),
     original: Original { file_name: "star.txt", bytes: List.filled(file_size, u8('X')) },
-    analysis: analyzed("X..").analysis,
+    analysis: analysis_for(grid_of("X..")),
   }
 }
 
 fn add_anns_chart(edit state: State, id: Str, file: Str) {
-  found = analyzed(file)
-  state.families.insert(found.analysis.family_id, Family { tile: found.family_tile })
-  state.charts.insert(id, Chart { ..chart_by("ann"), analysis: found.analysis })
+  (analysis, tile) = analyze(file) catch _ { panic("the file is valid") }
+  state.families.insert(analysis.family_id, Family { tile })
+  state.charts.insert(id, Chart { ..chart_by("ann"), analysis })
 }
 
 // Returns the rule that `user_id` breaks by this edit, or "".
