@@ -61,6 +61,11 @@ pub fn upload_rows(
   send_form(client, Form { file: file_of(rows), title, repeat })
 }
 
+// Whether the reply is a 200 with the chart that `first` had.
+pub fn gives_back(reply: Reply, first: Reply) -> Bool {
+  reply.status() == 200 and reply.body == first.body
+}
+
 pub fn under_key(client: TestClient, key: Str) -> TestClient {
   client.with_header("idempotency-key", key)
 }
