@@ -1,4 +1,6 @@
-// The stored data, and the rules that every change has to pass.
+// The stored data. state_rules.stet has the rules that every change to it has to pass.
+part state_rules
+
 import server/attachments
 import server/saved_state { Tx }
 import server/store
@@ -162,8 +164,8 @@ pub fn State.first_saved_as(self, member_id: Str, upload: Upload) -> Text? {
   none
 }
 
-// Other modules have no other way to save a chart. The claims are here and not among the rules
-// below, since reading the file again would hold up every other change.
+// Other modules have no other way to save a chart. The claims are here and not in `State.rules`,
+// since reading the file again would hold up every other change.
 pub fn State.add_chart(edit self, tx: Tx, id: Str, upload: AnalyzedUpload) -> Chart {
   // No upload is saved twice, since once it's saved, its next try is a resend.
   proved require every other: Text {
@@ -213,117 +215,3 @@ pub fn State.has_room_to_suggest(self, chart_id: Str) -> Bool {
 }
 
 pub const database = saved_state.Database<State>.new()
-
-pub State is saved_state.Stored {
-  keeps_members = true
-  keeps_jobs = true
-  keeps_files = true
-
-  fn rules(before: State, after: State, edit tx: Tx) {
-    // A new table won't compile until it's listed here.
-    State { charts, photos, families, near_matches } = after
-
-    charts_are_fixed = charts.all_old_rows(before.charts, _ => false)
-    kept_charts_are_fixed = tx.keeps_rule("a chart is never changed or removed", charts_are_fixed)
-    proved require kept_charts_are_fixed
-
-    true_credit =
-      charts.all_new_values(before.charts, chart => chart.credit.member_id, id => id == tx.user_id)
-    kept_true_credit = tx.keeps_rule("a chart is credited to its uploader", true_credit)
-    proved require kept_true_credit
-
-    // The search compares a chart with those before it. One that was filed among the old charts
-    // would never meet those after it.
-    filed_last = charts.all_changes(before.charts, (id, _, _) => {
-      before.charts.all().after(id).limit(1).keys().is_empty()
-    })
-
-    tx.guard_rule("a new chart's id sorts after every earlier one", filed_last)
-
-    families_are_fixed = families.all_old_rows(before.families, _ => false)
-    kept_families_are_fixed =
-      tx.keeps_rule("a family is never changed or removed", families_are_fixed)
-    proved require kept_families_are_fixed
-
-    named_by_tile = families.all_changes(before.families, (id, _, family) => {
-      family is some(added) and id == motif.family_id(added.tile)
-    })
-
-    tx.guard_rule("a family is named after its tile", named_by_tile)
-
-    exact_match = charts.all_new_values(
-      before.charts,
-      chart => chart.analysis,
-      analysis => {
-        families.get(analysis.family_id) is some(family)
-          and analysis.to_family.turns(analysis.tile, family.tile)
-      },
-    )
-    tx.guard_rule("a chart's tile turns exactly into its family's", exact_match)
-
-    // Removing a near match, or pointing it at other families, would decide it too.
-    suggestions_are_fixed = near_matches.all_changes(before.near_matches, (_, was, now) => {
-      earlier = was else return true
-      now is some(later) and later == NearMatch { ..earlier, review: later.review }
-    })
-
-    kept_suggestions_are_fixed = tx.keeps_rule(
-      "a near match is never removed, and only its review changes",
-      suggestions_are_fixed,
-    )
-    proved require kept_suggestions_are_fixed
-
-    by_moderator = near_matches.all_changes(before.near_matches, (_, was, now) => {
-      was?.review == now?.review
-        or (tx.role >= moderator_role and now?.review?.moderator.member_id == tx.user_id)
-    })
-
-    kept_by_moderator =
-      tx.keeps_rule("only a moderator decides a near match, in their own name", by_moderator)
-    proved require kept_by_moderator
-
-    true_families = near_matches.all_new_values(
-      before.near_matches,
-      near => (near.families, near.tile_chart_id, near.target_chart_id),
-      ((pair, tile_chart_id, target_chart_id)) => {
-        after.family_of(tile_chart_id) is some(a)
-          and after.family_of(target_chart_id) is some(b)
-          and (pair == (a, b) or pair == (b, a))
-      },
-    )
-    tx.guard_rule("a near match links the families of its two charts", true_families)
-
-    // A moderator who takes back a decision may go past this, since that adds no row.
-    few_pending = near_matches.all_changes(before.near_matches, (_, was, now) => {
-      added = now else return true
-      was is not none
-        or near_matches.count_by(it => it.pending_for, added.newer_chart_id())
-          <= max_pending_per_chart
-    })
-
-    tx.guard_rule("a chart adds only a few near matches that wait for a moderator", few_pending)
-
-    own_photos = photos.all_changes(before.photos, ((chart_id, _), _, photo) => {
-      after.uploader_of(chart_id) == tx.user_id or (photo is none and tx.role >= moderator_role)
-    })
-
-    tx.guard_rule(
-      "a chart's photos are its uploader's, though a moderator may remove one",
-      own_photos,
-    )
-
-    within_quota = charts.all_new_values(
-      before.charts,
-      chart => chart.credit.member_id,
-      id => {
-        charts.count_by(it => it.member, id) <= max_charts_per_member
-          and charts.sum_by(it => it.member, id) <= max_chart_bytes_per_member
-      },
-    )
-    tx.guard_rule(
-      "a member's charts are within their quota",
-      within_quota,
-      message: "You can upload at most 10,000 charts, of 64 MiB in all.",
-    )
-  }
-}

@@ -35,6 +35,14 @@ fn broken_by(user_id: Str, make_edit: fn(edit State)) -> Text {
   broken_from(before, user_id, 0, make_edit)
 }
 
+test "a family is fixed, and named after its tile" {
+  id = chart_by("ann").analysis.family_id
+  other = Family { tile: grid_of(".XO") }
+  expect broken_by("ann", state => state.families.remove(id)).contains("never changed")
+  expect broken_by("ann", state => state.families.put(id, other)).contains("never changed")
+  expect broken_by("ann", state => state.families.insert("f", other)).contains("named after")
+}
+
 test "not even its uploader can change or remove a chart" {
   expect broken_by("ann", state => state.charts.remove("a")).contains("never changed")
   expect broken_by("ann", state => state.charts.put("a", chart_by("ann", 2)))
@@ -49,6 +57,17 @@ test "a chart is credited to its uploader" {
 test "a new chart is filed after the earlier ones" {
   expect broken_by("ann", state => state.charts.insert("0", chart_by("ann")))
     .contains("sorts after")
+}
+
+test "a chart joins a family only by an exact transformation" {
+  var chart = chart_by("ann")
+  match each("placement", "tile", "family") {
+    "placement" => chart.analysis.to_family.placement.left += 1
+    "tile" => chart.analysis.tile = grid_of(".XO")
+    else => chart.analysis.family_id = "missing"
+  }
+
+  expect broken_by("ann", state => state.charts.insert("b", chart)).contains("turns exactly")
 }
 
 fn add_charts(edit state: State, count: Int, file_size: Size) {
@@ -104,25 +123,6 @@ test "the quota is on every byte that a member sends" (
 test "a member can keep 10,000 charts of a whole mitten, each with a page of notes" {
   expect broken_by_copies(9_999, Chart { ..chart_by("ann", 61 * 70), notes: "a".repeat(2_000) })
     == ""
-}
-
-test "a family is fixed, and named after its tile" {
-  id = chart_by("ann").analysis.family_id
-  other = Family { tile: grid_of(".XO") }
-  expect broken_by("ann", state => state.families.remove(id)).contains("never changed")
-  expect broken_by("ann", state => state.families.put(id, other)).contains("never changed")
-  expect broken_by("ann", state => state.families.insert("f", other)).contains("named after")
-}
-
-test "a chart joins a family only by an exact transformation" {
-  var chart = chart_by("ann")
-  match each("placement", "tile", "family") {
-    "placement" => chart.analysis.to_family.placement.left += 1
-    "tile" => chart.analysis.tile = grid_of(".XO")
-    else => chart.analysis.family_id = "missing"
-  }
-
-  expect broken_by("ann", state => state.charts.insert("b", chart)).contains("turns exactly")
 }
 
 // Ann has the charts "a", "b" and "c", each in a family of its own.
