@@ -5,7 +5,7 @@ import server/scenarios
 import ./grid { Color }
 import ./samples { Sample, draw_copy, grid_of, repeated }
 import ./scenes { settled_queue, sign_up, upload, upload_rows, with_server }
-import ./tile { whole_repeat_height, whole_repeat_width }
+import ./tile { repeat_size }
 
 with scenarios
 
@@ -88,8 +88,10 @@ test "two exact copies always share a family or are a near match" (sample: Sampl
 // The chart's repeat, read as whole repeats across, down, both or neither.
 fn readings(chart: Analysis) -> List<Grid> {
   whole = chart.drawing.grid
-  [chart.tile.width, whole_repeat_width(whole)].flat_map(width => {
-    [chart.tile.height, whole_repeat_height(whole)].map(height => whole.corner(width, height))
+  [chart.tile.width, repeat_size(whole, :across, :whole)].flat_map(width => {
+    [chart.tile.height, repeat_size(whole, :down, :whole)].map(
+      height => whole.corner(width, height)
+    )
   })
 }
 

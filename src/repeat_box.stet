@@ -1,7 +1,7 @@
 // The box around a chart's repeat. The stitches outside it are knitted once.
 import json { Json }
 import ./grid { Grid, Side, max_side }
-import ./tile { whole_repeat_height, whole_repeat_width }
+import ./tile { repeat_size }
 
 pub type Offset = Int where 0 <= it < max_side
 
@@ -80,5 +80,5 @@ pub fn RepeatBox.step_in(self, chart: Grid) -> Step {
 
   columns = RepeatBox { ..self, top: 0, height: chart.height }.stitches_in(chart)
   rows = RepeatBox { ..self, left: 0, width: chart.width }.stitches_in(chart)
-  Step { across: whole_repeat_width(columns), down: whole_repeat_height(rows) }
+  Step { across: repeat_size(columns, :across, :whole), down: repeat_size(rows, :down, :whole) }
 }

@@ -33,51 +33,6 @@ pub spec fn is_smallest_tile(chart: Grid, tile: Grid) -> Bool {
     }
 }
 
-pub fn smallest_tile(chart: Grid) -> Grid {
-  claim is_smallest_tile(chart, result)
-  claim never panics
-  claim terminates
-
-  (tile_width, tile_height) = (repeat_width(chart), repeat_height(chart))
-  prove every width in 1..=chart.width {
-    every height in 1..=chart.height {
-      if repeats_corner(chart, width, height) {
-        repeats_across(chart, width) and repeats_down(chart, height)
-      }
-    }
-  } by {
-    repeats_each_way(chart, width, height)
-  }
-
-  chart.corner(tile_width, tile_height)
-}
-
-fn repeat_width(chart: Grid) -> Side {
-  claim counts_as_repeat(result, chart.width) and repeats_across(chart, result)
-  claim every width in 1..result {
-    not (counts_as_repeat(width, chart.width) and repeats_across(chart, width))
-  }
-
-  for width in 1..chart.width / 2 + 1 {
-    if repeats_across(chart, width) { return width }
-  }
-
-  chart.width
-}
-
-fn repeat_height(chart: Grid) -> Side {
-  claim counts_as_repeat(result, chart.height) and repeats_down(chart, result)
-  claim every height in 1..result {
-    not (counts_as_repeat(height, chart.height) and repeats_down(chart, height))
-  }
-
-  for height in 1..chart.height / 2 + 1 {
-    if repeats_down(chart, height) { return height }
-  }
-
-  chart.height
-}
-
 // Whether `boxed` is `repeat`, a whole number of times both ways.
 pub spec fn is_whole_repeats_of(boxed: Grid, repeat: Grid) -> Bool {
   boxed.width % repeat.width == 0
@@ -102,50 +57,71 @@ pub spec fn is_smallest_whole_tile(boxed: Grid, tile: Grid) -> Bool {
   }
 }
 
+pub type Axis = across | down
+
+// Whether the last repeat has to be whole, as in a box, or the chart's edge may cut it short.
+pub type Ending = whole | may_be_cut
+
+pub fn smallest_tile(chart: Grid) -> Grid {
+  claim is_smallest_tile(chart, result)
+  claim never panics
+  claim terminates
+
+  smallest_corner(chart, :may_be_cut)
+}
+
 // The tile of stitches that are known to be whole repeats, as a box's are.
 pub fn smallest_whole_tile(boxed: Grid) -> Grid {
   claim is_smallest_whole_tile(boxed, result)
   claim never panics
 
-  (tile_width, tile_height) = (whole_repeat_width(boxed), whole_repeat_height(boxed))
-  prove every width in 1..=boxed.width {
-    every height in 1..=boxed.height {
-      if repeats_corner(boxed, width, height) {
-        repeats_across(boxed, width) and repeats_down(boxed, height)
+  smallest_corner(boxed, :whole)
+}
+
+fn smallest_corner(chart: Grid, ending: Ending) -> Grid {
+  claim if ending is :whole {
+    is_smallest_whole_tile(chart, result)
+  } else {
+    is_smallest_tile(chart, result)
+  }
+
+  (tile_width, tile_height) =
+    (repeat_size(chart, :across, ending), repeat_size(chart, :down, ending))
+  prove every width in 1..=chart.width {
+    every height in 1..=chart.height {
+      if repeats_corner(chart, width, height) {
+        repeats_across(chart, width) and repeats_down(chart, height)
       }
     }
   } by {
-    repeats_each_way(boxed, width, height)
+    repeats_each_way(chart, width, height)
   }
 
-  boxed.corner(tile_width, tile_height)
+  chart.corner(tile_width, tile_height)
 }
 
-// The narrowest corner that repeats a whole number of times to give every row.
-pub fn whole_repeat_width(chart: Grid) -> Side {
-  claim chart.width % result == 0 and repeats_across(chart, result)
-  claim every width in 1..result {
-    not (chart.width % width == 0 and repeats_across(chart, width))
+spec fn is_repeat_size(chart: Grid, axis: Axis, ending: Ending, size: Side) -> Bool {
+  match (axis, ending) {
+    (:across, :whole) => chart.width % size == 0 and repeats_across(chart, size)
+    (:across, :may_be_cut) => counts_as_repeat(size, chart.width) and repeats_across(chart, size)
+    (:down, :whole) => chart.height % size == 0 and repeats_down(chart, size)
+    (:down, :may_be_cut) => counts_as_repeat(size, chart.height) and repeats_down(chart, size)
   }
-
-  for width in 1..chart.width {
-    if chart.width % width == 0 and repeats_across(chart, width) { return width }
-  }
-
-  chart.width
 }
 
-pub fn whole_repeat_height(chart: Grid) -> Side {
-  claim chart.height % result == 0 and repeats_down(chart, result)
-  claim every height in 1..result {
-    not (chart.height % height == 0 and repeats_down(chart, height))
+// The fewest columns, or rows, that repeat to give all of the chart's.
+pub fn repeat_size(chart: Grid, axis: Axis, ending: Ending) -> Side {
+  claim is_repeat_size(chart, axis, ending, result)
+  claim every size in 1..result { not is_repeat_size(chart, axis, ending, size) }
+
+  length = if axis is :across { chart.width } else { chart.height }
+  for size in 1..length / 2 + 1 {
+    if ending is :whole and length % size != 0 { continue }
+    repeats = if axis is :across { repeats_across(chart, size) } else { repeats_down(chart, size) }
+    if repeats { return size }
   }
 
-  for height in 1..chart.height {
-    if chart.height % height == 0 and repeats_down(chart, height) { return height }
-  }
-
-  chart.height
+  length
 }
 
 fn repeats_across(chart: Grid, width: Side) -> Bool {
