@@ -2,9 +2,9 @@
 import ./chart_text { Drawing }
 import ./grid { Grid, Side }
 import ./motif
-import ./pattern { move_for, same_pattern, unmoved }
+import ./proofs/pattern { move_for, same_pattern, unmoved }
+import ./proofs/tile_periods { has_no_shorter_period, is_drawn_from }
 import ./repeat_box { Edges, RepeatBox, Step, is_step_of }
-import ./repeats { has_no_shorter_period, is_drawn_from }
 import ./tile {
   is_smallest_tile, is_smallest_whole_tile, is_whole_repeats_of, smallest_tile, smallest_whole_tile,
 }
@@ -121,11 +121,11 @@ proof fn tile_stands_for_repeat(analysis: Analysis, repeat: Grid) {
 
   chart = analysis.drawing.grid
   if analysis.marked is some(marked) {
-    repeats.whole_tile_keeps_pattern(marked.box.stitches_in(chart), analysis.tile, repeat)
-    repeats.whole_tile_is_shortest(marked.box.stitches_in(chart), analysis.tile)
+    tile_periods.whole_tile_keeps_pattern(marked.box.stitches_in(chart), analysis.tile, repeat)
+    tile_periods.whole_tile_is_shortest(marked.box.stitches_in(chart), analysis.tile)
   } else {
-    repeats.tile_keeps_pattern(chart, analysis.tile, repeat)
-    repeats.tile_is_shortest(chart, analysis.tile)
+    tile_periods.tile_keeps_pattern(chart, analysis.tile, repeat)
+    tile_periods.tile_is_shortest(chart, analysis.tile)
   }
 }
 
@@ -155,7 +155,7 @@ pub proof fn copies_share_a_family(
 
   // So they're the same size, and then they have one standard tile.
   pattern.same_pattern_both_ways(a.tile, move, b.tile)
-  repeats.tile_is_no_larger(a.tile, move, b.tile)
-  repeats.tile_is_no_larger(b.tile, move.undone(), a.tile)
+  tile_periods.tile_is_no_larger(a.tile, move, b.tile)
+  tile_periods.tile_is_no_larger(b.tile, move.undone(), a.tile)
   motif.one_standard_tile(a.tile, motif.identify(a.tile), move, b.tile, motif.identify(b.tile))
 }

@@ -21,14 +21,14 @@ pub fn add_routes(edit router: http.Router<Text>) {
   })
 }
 
-data Search is http.Query {
+data ChartQuery is http.Query {
   stitches: Count? = none,
   knit: Knit = :flat,
   from: Text = "",
   limit: PageSize = usual_page_size,
 }
 
-fn offer(id: Str, chart: Chart, search: Search) -> ChartView? {
+fn offer(id: Str, chart: Chart, search: ChartQuery) -> ChartView? {
   if search.stitches is some(count) and not fits_stitches(chart.analysis, search.knit, count) {
     return none
   }
@@ -36,7 +36,7 @@ fn offer(id: Str, chart: Chart, search: Search) -> ChartView? {
   chart_view(id, chart)
 }
 
-fn list_charts(_: Anyone, request: Request, search: Search) -> Listing<ChartView> {
+fn list_charts(_: Anyone, request: Request, search: ChartQuery) -> Listing<ChartView> {
   database.read(request, state => {
     newest_first = state.charts.all().reversed()
     listing(newest_first.page(search.from, search.limit, (id, chart) => offer(id, chart, search)))

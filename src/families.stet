@@ -38,7 +38,7 @@ fn family_view(state: State, id: Str, family: Family) -> FamilyView {
   }
 }
 
-data Search is http.Query {
+data FamilyQuery is http.Query {
   stitches: StitchCount? = none,
   from: Text = "",
   limit: PageSize = usual_page_size,
@@ -69,7 +69,7 @@ fn offer(state: State, id: Str, family: Family, stitches: StitchCount?) -> Famil
 
 // A proof can't see which of the store's rows go on which page, so it's only tested that each offer
 // is on just one.
-fn families_page(state: State, search: Search) -> Listing<FamilyView> {
+fn families_page(state: State, search: FamilyQuery) -> Listing<FamilyView> {
   claim every view in result.items {
     state.families.row(view.id) is some(family) and is_offer(view, family, search.stitches)
   }
@@ -87,7 +87,7 @@ fn families_page(state: State, search: Search) -> Listing<FamilyView> {
   listing(page)
 }
 
-fn list_families(_: Anyone, request: Request, search: Search) -> Listing<FamilyView> {
+fn list_families(_: Anyone, request: Request, search: FamilyQuery) -> Listing<FamilyView> {
   database.read(request, state => families_page(state, search))
 }
 

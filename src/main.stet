@@ -14,7 +14,7 @@ import server/saved_state
 import ./accounts
 import ./charts
 import ./families
-import ./layouts
+import ./layout_routes
 import ./near_matches
 import ./near_search
 import ./photos
@@ -24,7 +24,7 @@ import ./state { admin_role, database, moderator_role }
 fn add_routes(edit router: http.Router<Text>) {
   accounts.add_routes(edit router)
   charts.add_routes(edit router)
-  layouts.add_routes(edit router)
+  layout_routes.add_routes(edit router)
   photos.add_routes(edit router)
   families.add_routes(edit router)
   near_matches.add_routes(edit router)

@@ -9,7 +9,7 @@ import codec
 import sha256
 import ./gaps { are_alike, gaps, gaps_ignore_just_colors, gaps_of, gaps_rotate_with_stitches }
 import ./grid { Color, Grid, Side }
-import ./pattern { Move, Point, move_for, placement_for, same_pattern }
+import ./proofs/pattern { Move, Point, move_for, placement_for, same_pattern }
 import ./rotation { least_rotation, rotated }
 import ./transformation {
   Mirror, Placement, Recoloring, Transformation, color_at, is_one_to_one, turns_into,

@@ -15,20 +15,20 @@ const max_charts_per_job = 200
 const max_time_per_job = 1s
 
 // The charts up to `done_through` have been compared already.
-data Search { chart_id: Text, done_through: Text = "" }
-Search is Json { is_saved = true }
+data SearchJob { chart_id: Text, done_through: Text = "" }
+SearchJob is Json { is_saved = true }
 
 data Searches {}
 
 Searches is jobs.Queue {
   name = "near_match_searches"
-  Value = Search
+  Value = SearchJob
 }
 
 // Call this in the change that saves the chart, and in one that gives it room to suggest again.
 pub fn schedule(state: State, edit tx: Tx, chart_id: Str, done_through: Str = "") {
   owner = state.uploader_of(chart_id) else panic("a chart is never removed")
-  Searches {}.add(edit tx, owner, Search { chart_id, done_through })
+  Searches {}.add(edit tx, owner, SearchJob { chart_id, done_through })
 }
 
 pub fn charts_waiting() -> Int { database.jobs().count(Searches {}) }
@@ -45,10 +45,10 @@ pub fn run_in_background(edit router: http.Router<Text>) {
 }
 
 // `rest` is none once every earlier chart has been compared.
-data Progress { found: List<NearMatch>, rest: Search? }
+data Progress { found: List<NearMatch>, rest: SearchJob? }
 
-fn search_some(job: jobs.Job<Search>) -> Progress {
-  Search { chart_id, done_through } = job.value
+fn search_some(job: jobs.Job<SearchJob>) -> Progress {
+  SearchJob { chart_id, done_through } = job.value
   started = Clock.monotonic()
   chart = analysis_of(chart_id)
   earlier = database.state().charts
@@ -68,7 +68,7 @@ fn search_some(job: jobs.Job<Search>) -> Progress {
     }
 
     if at + 1 == max_charts_per_job or Clock.monotonic() - started > max_time_per_job {
-      return Progress { found, rest: Search { chart_id, done_through: other_id } }
+      return Progress { found, rest: SearchJob { chart_id, done_through: other_id } }
     }
   }
 
@@ -82,7 +82,7 @@ fn analysis_of(chart_id: Str) -> Analysis {
 
 // The search only suggests, so what it saves has no review. It stops when the chart has no room for
 // more, and the decision that makes room starts it over.
-fn save(edit state: State, edit tx: Tx, search: Search, progress: Progress) {
+fn save(edit state: State, edit tx: Tx, search: SearchJob, progress: Progress) {
   for near in progress.found {
     if not state.has_room_to_suggest(search.chart_id) { return }
     if state.may_suggest(near.families.0, near.families.1) {

@@ -1,7 +1,7 @@
 // Proves that a chart's smallest tile doesn't depend on how many repeats the chart shows.
-import ./grid { Grid, Side }
+import ../grid { Grid, Side }
+import ../tile { is_smallest_tile, is_smallest_whole_tile, is_whole_repeats_of, repeats_corner }
 import ./pattern { Move, Point, same_pattern, stitch_at, wrap }
-import ./tile { is_smallest_tile, is_smallest_whole_tile, is_whole_repeats_of, repeats_corner }
 
 // A chart has to show two whole repeats in each direction, or else exactly one. One alone mustn't
 // look like a shorter repeat that's cut off, as `X..X..X` does (NOTES.md's first open question).

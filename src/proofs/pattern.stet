@@ -1,7 +1,7 @@
 // The endless pattern that a tile gives when it's repeated in every direction. Only proofs use
 // this. With no edges to wrap around, mirrors and shifts are easy to combine and to undo.
-import ./grid { Color, Grid, Side }
-import ./transformation { Mirror, Placement, Recoloring, Transformation, color_at, turns_into }
+import ../grid { Color, Grid, Side }
+import ../transformation { Mirror, Placement, Recoloring, Transformation, color_at, turns_into }
 
 pub spec data Point { x: Int, y: Int }
 
