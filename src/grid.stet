@@ -38,8 +38,10 @@ pub fn Grid.corner(self, width: Side, height: Side) -> Grid {
   Grid.filled_by(width, height, (x, y) => @rows[y][x])
 }
 
-pub fn Grid.lines(self, symbols: [Text]) -> List<Text> {
-  @rows.map(row => row.map(color => symbols[color]).join(""))
+pub fn lines_of(rows: [List<Color>], symbols: [Text]) -> List<Text> {
+  rows.map(row => row.map(color => symbols[color]).join(""))
 }
+
+pub fn Grid.lines(self, symbols: [Text]) -> List<Text> { lines_of(@rows, symbols) }
 
 pub fn Grid.standard_lines(self) -> List<Text> { @lines(standard_symbols) }

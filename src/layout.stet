@@ -124,10 +124,6 @@ pub fn lay_out(chart: Analysis, knit: Knit, stitches: Count?, rows: Count?) -> L
   }
 }
 
-pub fn Layout.lines(self, symbols: [Text]) -> List<Text> {
-  @rows.map(row => row.map(color => symbols[color]).join(""))
-}
-
 // Where a place in a layout should come from, said without steps. Each edge is counted from its own
 // side of the chart, and between them the box goes round and round.
 spec fn origin(chart_size: Side, start: Int, size: Side, knit: Knit, count: Int, at: Int) -> Int {

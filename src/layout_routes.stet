@@ -3,6 +3,7 @@ import error
 import json { Json }
 import server/http { Anyone, Request }
 import server/verbs { Verbs }
+import ./grid { lines_of }
 import ./layout { Count, DoesNotFit, Knit, lay_out }
 import ./state { database }
 import ./views { CreditView, credit_view }
@@ -33,7 +34,7 @@ fn show_layout(_: Anyone, request: Request, id: Str, wanted: Wanted) -> LayoutVi
       credit: credit_view(chart.credit),
       width: laid.width,
       height: laid.height,
-      rows: laid.lines(chart.analysis.drawing.symbols),
+      rows: lines_of(laid.rows, chart.analysis.drawing.symbols),
     }
   })
 }

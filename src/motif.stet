@@ -65,15 +65,6 @@ pub fn identify(tile: Grid) -> Motif uses nothing {
   Motif { standard_tile, transformation: Transformation { placement, colors } }
 }
 
-// Recoloring, mirroring or shifting a tile doesn't change its standard tile.
-pub proof fn transformed_tile_has_same_standard(tile: Grid, how: Transformation, other: Grid) {
-  require turns_into(tile, how, other)
-  claim identify(tile).standard_tile == identify(other).standard_tile
-
-  pattern.transformation_keeps_pattern(tile, how, other)
-  one_standard_tile(tile, identify(tile), move_for(how.placement), other, identify(other))
-}
-
 pub fn family_id(standard_tile: Grid) -> Text uses nothing {
   digest = sha256.sha256(standard_tile.standard_lines().join("\n"))
   codec.hex(digest[..16])

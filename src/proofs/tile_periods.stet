@@ -4,7 +4,7 @@ import ../tile { is_smallest_tile, is_smallest_whole_tile, is_whole_repeats_of, 
 import ./pattern { Move, Point, same_pattern, stitch_at, wrap }
 
 // A chart has to show two whole repeats in each direction, or else exactly one. One alone mustn't
-// look like a shorter repeat that's cut off, as `X..X..X` does (NOTES.md's first open question).
+// look like a shorter repeat that's cut off, as `X..X..X` does.
 spec fn shows_enough(chart_size: Side, repeat_size: Side, tile_size: Side) -> Bool {
   chart_size >= 2 * repeat_size or (chart_size == repeat_size and chart_size % tile_size == 0)
 }
