@@ -31,6 +31,7 @@ pub type AnalyzedUpload {
   claim is_analysis_of(@analysis, @sent.original.bytes) and @analysis.marked?.box == @sent.box
 
 pub fn Upload.analyzed(self) -> AnalyzedUpload {
+  claim succeeds == (analyze(@original.bytes, @box) returns _)
   claim if succeeds { result.sent == self }
 
   (analysis, family_tile) = analyze(@original.bytes, @box)
