@@ -56,7 +56,6 @@
 
 ### Families and near matches
 - A quarter turn isn't the same motif.
-- A moderator's yes links two families as variants, and never merges them.
 - A pair of families is suggested once, whatever is decided. Any moderator can change a decision,
   and only the latest is kept.
 - If each of two charts can cover the other, the way round with fewer differences is shown. In a tie,

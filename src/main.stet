@@ -1,5 +1,5 @@
-// A library of knitting charts. NOTES.md lists the rules that must always hold, and state.stet
-// enforces those about stored data at every change.
+// A library of knitting charts. NOTES.md lists the rules that must always hold, and
+// state_rules.stet enforces those about stored data at every change.
 
 import cores
 import semaphore
