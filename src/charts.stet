@@ -28,18 +28,18 @@ data ChartQuery is http.Query {
   limit: PageSize = usual_page_size,
 }
 
-fn offer(id: Str, chart: Chart, search: ChartQuery) -> ChartView? {
-  if search.stitches is some(count) and not fits_stitches(chart.analysis, search.knit, count) {
+fn offer(id: Str, chart: Chart, query: ChartQuery) -> ChartView? {
+  if query.stitches is some(count) and not fits_stitches(chart.analysis, query.knit, count) {
     return none
   }
 
   chart_view(id, chart)
 }
 
-fn list_charts(_: Anyone, request: Request, search: ChartQuery) -> Listing<ChartView> {
+fn list_charts(_: Anyone, request: Request, query: ChartQuery) -> Listing<ChartView> {
   database.read(request, state => {
     newest_first = state.charts.all().reversed()
-    listing(newest_first.page(search.from, search.limit, (id, chart) => offer(id, chart, search)))
+    listing(newest_first.page(query.from, query.limit, (id, chart) => offer(id, chart, query)))
   })
 }
 

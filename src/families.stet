@@ -69,26 +69,26 @@ fn offer(state: State, id: Str, family: Family, stitches: StitchCount?) -> Famil
 
 // A proof can't see which of the store's rows go on which page, so it's only tested that each offer
 // is on just one.
-fn families_page(state: State, search: FamilyQuery) -> Listing<FamilyView> {
+fn families_page(state: State, query: FamilyQuery) -> Listing<FamilyView> {
   claim every view in result.items {
-    state.families.row(view.id) is some(family) and is_offer(view, family, search.stitches)
+    state.families.row(view.id) is some(family) and is_offer(view, family, query.stitches)
   }
 
   page = state.families.all()
-    .page(search.from, search.limit, (id, family) => { offer(state, id, family, search.stitches) })
+    .page(query.from, query.limit, (id, family) => { offer(state, id, family, query.stitches) })
 
   prove every view in page.items {
     any id: Text {
       state.families.row(id) is some(family)
-        and identical(offer(state, id, family, search.stitches), some(view))
+        and identical(offer(state, id, family, query.stitches), some(view))
     }
   }
 
   listing(page)
 }
 
-fn list_families(_: Anyone, request: Request, search: FamilyQuery) -> Listing<FamilyView> {
-  database.read(request, state => families_page(state, search))
+fn list_families(_: Anyone, request: Request, query: FamilyQuery) -> Listing<FamilyView> {
+  database.read(request, state => families_page(state, query))
 }
 
 fn show_family(_: Anyone, request: Request, id: Str) -> FamilyView {
